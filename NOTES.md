@@ -1,0 +1,22 @@
+# Notes
+
+## Open questions
+- **Should the package apply rotation rules?** SPEC.md lists them as a part of the record, and
+  doesn't say what one means. They're encoded like any other field, so they change the seed. The
+  package draws one order, and rotating it is left to the office.
+- **Is a candidate who's listed twice a mistake?** Two people can share a name, so each entry is
+  drawn, and the order has that name twice.
+- **Should the order of the candidate list matter?** A list in another order makes an unequal
+  record, so it gives another seed.
+- **What stops an office from trying records until it likes the order?** Nothing in SPEC.md, and so
+  nothing in the package. README.md tells offices to put a public random number in the record.
+
+## Rules that must always hold
+1. Anyone who holds an equal record gets the same bytes, the same seed and the same order.
+2. Two records that differ never have the same bytes.
+3. Decoding a record's bytes gives that record back, and no other bytes decode to it.
+4. No candidate is lost, repeated or added by a draw.
+5. Reordering the fields in the office's source changes nothing.
+6. No place on the ballot favors any candidate.
+7. A published draw can always be checked again: the encoding, the seed and the generator are the
+   ones that README.md describes, and never change.
