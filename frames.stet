@@ -1,0 +1,75 @@
+// # Frames
+// Everything that holds other values is a byte for its kind, and then a frame for each of them. A
+// frame is the number of bytes in it, as a big-endian u64, followed by those bytes.
+
+// The bytes of a value of this kind that holds these items.
+pub spec fn packed(kind: u8, items: [[u8]]) -> [u8] { [kind] + framed(items) }
+
+// The items of a value, or none if it has another kind or isn't made of whole frames.
+pub spec fn unpacked(kind: u8, bytes: [u8]) -> [[u8]]? {
+  if bytes.size > 0 and bytes[0] == kind { unframed(bytes[1..]) } else { none }
+}
+
+pub fn pack(kind: u8, items: [List<u8>]) -> List<u8> {
+  claim result == packed(kind, items)
+
+  var bytes: List<u8> = [kind]
+  for done, item in items {
+    invariant bytes == packed(kind, items[..done])
+
+    bytes.put_be64(u64(item.size))
+    bytes.extend(item)
+  }
+
+  bytes
+}
+
+pub fn unpack(kind: u8, bytes: [u8]) -> List<[u8]>? {
+  claim result == unpacked(kind, bytes)
+
+  if bytes.first() != kind { return none }
+  var items = List<[u8]>(), rest = bytes[1..]
+  while not rest.is_empty() {
+    invariant if unframed(rest) is some(later) {
+      unpacked(kind, bytes) == items + later
+    } else {
+      unpacked(kind, bytes) is none
+    }
+
+    size = try rest.be64(0)
+    if size > u64(rest.size - 8) { return none }
+    end = 8 + Int(size)
+    items.push(rest[8..end])
+    rest = rest[end..]
+  }
+
+  items
+}
+
+// Unpacking undoes packing, for any bytes that a program can hold.
+pub proof fn unpacks(kind: u8, items: [[u8]]) {
+  claim if packed(kind, items).size < 1 << 64 { unpacked(kind, packed(kind, items)) == items }
+
+  unframes(items)
+}
+
+spec fn framed(items: [[u8]]) -> [u8] {
+  items.flat_map(item => big_endian_bytes(item.size, 8) + item)
+}
+
+spec fn unframed(bytes: [u8]) -> [[u8]]? {
+  if bytes.size == 0 { return [] }
+  if bytes.size < 8 { return none }
+  end = 8 + big_endian(bytes[..8])
+  if end > bytes.size { return none }
+  if unframed(bytes[end..]) is some(later) { [bytes[8..end]] + later } else { none }
+}
+
+proof fn unframes(items: [[u8]]) {
+  claim if framed(items).size < 1 << 64 { unframed(framed(items)) == items }
+
+  if items.size > 0 {
+    unframes(items[1..])
+    prove framed(items) == big_endian_bytes(items[0].size, 8) + items[0] + framed(items[1..])
+  }
+}
