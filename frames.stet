@@ -53,6 +53,16 @@ pub proof fn unpacks(kind: u8, items: [[u8]]) {
   unframes(items)
 }
 
+// No item is larger than the value that holds it.
+pub proof fn holds_smaller_items(kind: u8, items: [[u8]]) {
+  claim every item in items { item.size < packed(kind, items).size }
+
+  if items.size > 0 {
+    holds_smaller_items(kind, items[1..])
+    prove framed(items) == big_endian_bytes(items[0].size, 8) + items[0] + framed(items[1..])
+  }
+}
+
 spec fn framed(items: [[u8]]) -> [u8] {
   items.flat_map(item => big_endian_bytes(item.size, 8) + item)
 }

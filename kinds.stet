@@ -1,0 +1,5 @@
+// # Kinds
+// The first byte of an encoded value says what kind it is, so it can be read without its type.
+
+pub const record: u8 = 'r'
+pub const entry: u8 = 'e'
