@@ -33,6 +33,10 @@ pub spec fn field_in(bytes: [u8], name: [u8]) -> [u8]? {
   if unpacked(kinds.record, bytes) is some(entries) { value_in(entries, name) } else { none }
 }
 
+pub spec fn holds_all(bytes: [u8], fields: [Field]) -> Bool {
+  every field in fields { field_in(bytes, field.name) == field.value }
+}
+
 // Collects a record's fields, in any order.
 pub type Writer {
   entries: List<List<u8>> = [],
@@ -77,7 +81,7 @@ pub fn find(bytes: [u8], name: Str) -> [u8]? {
 // Each field that was written is found by its name.
 pub proof fn finds_each(fields: [Field]) {
   claim if have_distinct_names(fields) and record_bytes(fields).size < 1 << 64 {
-    every field in fields { field_in(record_bytes(fields), field.name) == field.value }
+    holds_all(record_bytes(fields), fields)
   }
 
   if not have_distinct_names(fields) or record_bytes(fields).size >= 1 << 64 { return }

@@ -3,3 +3,6 @@
 
 pub const record: u8 = 'r'
 pub const entry: u8 = 'e'
+pub const boolean: u8 = 'b'
+pub const integer: u8 = 'i'
+pub const text: u8 = 't'

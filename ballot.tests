@@ -1,0 +1,62 @@
+data Seats { open: Int, total: Int } where open <= total
+data Contest { title: Text, is_runoff: Bool, seats: Seats }
+data AnySeats { total: Int, open: Int }
+
+test "single values have the published forms" {
+  expect encode(true) == "b1".bytes and encode(false) == "b0".bytes
+  expect encode(0) == "i0".bytes and encode(-12) == "i-12".bytes
+  expect encode(Int.min_value()) == "i-9223372036854775808".bytes
+  expect encode<Text>("") == "t".bytes and encode<Text>("Zoë") == "tZoë".bytes
+}
+
+test "a record has the published form" {
+  expect encode(Seats { open: 1, total: 30 }) == concat([
+    "r",
+    "\0\0\0\0\0\0\0\x17e\0\0\0\0\0\0\0\x04open\0\0\0\0\0\0\0\x02i1",
+    "\0\0\0\0\0\0\0\x19e\0\0\0\0\0\0\0\x05total\0\0\0\0\0\0\0\x03i30",
+  ])
+}
+
+test "a record reads back" (contest: Contest) { expect decode<Contest>(encode(contest)) == contest }
+
+test "fields go by their names, and not their positions" {
+  encoding = encode(AnySeats { total: 3, open: 1 })
+  expect encoding == encode(Seats { open: 1, total: 3 })
+  expect decode<Seats>(encoding) == Seats { open: 1, total: 3 }
+}
+
+data OpenSeats { open: Int }
+data WordedSeats { open: Text, total: Int }
+data MoreSeats { open: Int, total: Int, reserved: Int }
+
+test "bytes of another type are refused" {
+  expect decode<Seats>([]) fails :wrong_type
+  expect decode<Seats>(encode(OpenSeats { open: 1 })) fails :wrong_type
+  expect decode<Seats>(encode(WordedSeats { open: "1", total: 3 })) fails :wrong_type
+  expect decode<Seats>(encode(MoreSeats { open: 1, total: 3, reserved: 0 })) fails :not_canonical
+  expect decode<Text>(['t', 0xff]) fails :wrong_type
+  expect decode<Int>("i9223372036854775808") fails :wrong_type
+}
+
+test "decoding can't break a record's rule" {
+  expect decode<Seats>(encode(AnySeats { open: 4, total: 3 })) fails :wrong_type
+}
+
+test "a number has only one spelling" {
+  expect decode<Int>(each("i+1", "i01", "i-0")) fails :not_canonical
+}
+
+test "no change to one byte leaves a record as it was" {
+  contest = Contest { title: "Mayor", is_runoff: true, seats: Seats { open: 1, total: 3 } }
+  var damaged = encode(contest)
+  damaged[each(0..damaged.size)] ^= 1
+  decoded = decode<Contest>(damaged) catch _ { return }
+  expect decoded != contest
+}
+
+test "a skipped field is refused by name" {
+  expect refuse_skipped("Contest", ["memo"]) fails type_parts.Refused {
+    message: "Contest can't skip memo: every field has to be encoded.",
+    ..,
+  }
+}

@@ -1,0 +1,19 @@
+// # The canonical form of each type
+
+part of ballot
+
+// A type that can be a configuration, or a part of one. Your own records meet it without a line,
+// if their fields are public.
+pub trait Canonical: Equal + Owned reads, builds {
+  // The one sequence of bytes that stands for this value.
+  spec form(self) -> [u8]
+
+  to_form(self) -> List<u8> uses nothing
+    claim result == @form()
+
+  // This may accept other bytes too, which `decode` then refuses.
+  from_form(bytes: [u8]) -> Self? uses nothing
+    claim every value: Self {
+      if bytes == value.form() { result is some(found) and found == value }
+    }
+}

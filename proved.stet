@@ -1,0 +1,43 @@
+// # The package's laws
+// The prover works on one type at a time, so these are proved for sample configurations that have
+// every kind of field between them.
+
+import ./ballot { Canonical, decode, encode }
+
+pub data Seats { open: Int, total: Int } where open <= total
+pub data Contest { title: Text, is_runoff: Bool, seats: Seats }
+
+pub fn contests_keep_the_laws(a: Contest, b: Contest) -> Bool {
+  claim result
+
+  keeps_the_laws(a, b)
+}
+
+fn keeps_the_laws<T: Canonical>(a: T, b: T) -> Bool {
+  claim result
+
+  // Decoding gives back what was encoded.
+  if not reads_back(a) or not reads_back(b) { return false }
+
+  // Two configurations have the same bytes if they're equal, and only then.
+  (encode(a) == encode(b)) == (a == b)
+}
+
+fn reads_back<T: Canonical>(configuration: T) -> Bool {
+  decoded = decode<T>(encode(configuration)) catch _ { return false }
+  decoded == configuration
+}
+
+// The same fields as Seats and Contest, in other orders.
+pub data ReorderedSeats { total: Int, open: Int }
+pub data ReorderedContest { seats: ReorderedSeats, title: Text, is_runoff: Bool }
+
+pub fn reordered_contests_encode_alike(contest: Contest) -> Bool {
+  claim result
+
+  seats = ReorderedSeats { total: contest.seats.total, open: contest.seats.open }
+  reordered = ReorderedContest { seats, title: contest.title, is_runoff: contest.is_runoff }
+  proof ballot.field_order_is_ignored(seats, contest.seats)
+  proof ballot.field_order_is_ignored(reordered, contest)
+  encode(reordered) == encode(contest)
+}
