@@ -5,10 +5,11 @@ pub module
 
 must be proved
 
-part forms/canonical, forms/scalars, forms/records
+part forms/canonical, forms/scalars, forms/records, forms/collections
 
 import type_parts
 import ./fields
+import ./frames
 import ./kinds
 
 // Why some bytes aren't the encoding of a configuration.

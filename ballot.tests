@@ -60,3 +60,18 @@ test "a skipped field is refused by name" {
     ..,
   }
 }
+
+data Slate { names: List<Text>, rounds: List<List<Seats>> }
+
+test "a list has the published form" {
+  expect encode(List<Int>()) == "l".bytes
+  expect encode<List<Int>>([2, 10]) == "l\0\0\0\0\0\0\0\x02i2\0\0\0\0\0\0\0\x03i10".bytes
+}
+
+test "lists read back" (slate: Slate) { expect decode<Slate>(encode(slate)) == slate }
+
+test "a list's order and the ends of its items count" {
+  expect encode<List<Text>>(["a", "b"]) != encode<List<Text>>(["b", "a"])
+  expect encode<List<Text>>(["ab", "c"]) != encode<List<Text>>(["a", "bc"])
+  expect encode<List<Text>>([""]) != encode<List<Text>>([])
+}

@@ -6,3 +6,4 @@ pub const entry: u8 = 'e'
 pub const boolean: u8 = 'b'
 pub const integer: u8 = 'i'
 pub const text: u8 = 't'
+pub const list: u8 = 'l'

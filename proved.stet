@@ -5,9 +5,17 @@
 import ./ballot { Canonical, decode, encode }
 
 pub data Seats { open: Int, total: Int } where open <= total
+pub data Candidate { name: Text, ward: Int }
 pub data Contest { title: Text, is_runoff: Bool, seats: Seats }
+pub data Slate { candidates: List<Candidate>, rounds: List<List<Int>> }
 
 pub fn contests_keep_the_laws(a: Contest, b: Contest) -> Bool {
+  claim result
+
+  keeps_the_laws(a, b)
+}
+
+pub fn slates_keep_the_laws(a: Slate, b: Slate) -> Bool {
   claim result
 
   keeps_the_laws(a, b)

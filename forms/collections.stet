@@ -1,0 +1,52 @@
+// # The forms of collections
+
+part of ballot
+
+List<T: Canonical> is Canonical {
+  spec fn form(self) -> [u8] { frames.packed(kinds.list, forms_of(self)) }
+  fn to_form(self) -> List<u8> { frames.pack(kinds.list, write_each(self)) }
+
+  fn from_form(bytes: [u8]) -> List<T>? {
+    prove every list: List<T> {
+      if bytes == frames.packed(kinds.list, forms_of(list)) {
+        frames.unpacked(kinds.list, bytes) == forms_of(list)
+      }
+    } by {
+      frames.unpacks(kinds.list, forms_of(list))
+    }
+
+    read_each<T>(try frames.unpack(kinds.list, bytes))
+  }
+}
+
+spec fn forms_of<T: Canonical>(items: [T]) -> [[u8]] { items.map(item => item.form()) }
+
+fn write_each<T: Canonical>(items: [T]) -> List<List<u8>> {
+  claim result == forms_of(items)
+
+  var forms = List<List<u8>>()
+  for done, item in items {
+    invariant forms == forms_of(items[..done])
+
+    forms.push(item.to_form())
+  }
+
+  forms
+}
+
+fn read_each<T: Canonical>(forms: [[u8]]) -> List<T>? {
+  claim every items: List<T> {
+    if forms == forms_of(items) { result is some(found) and found == items }
+  }
+
+  var found = List<T>()
+  for done, form in forms {
+    invariant every items: List<T> {
+      if forms == forms_of(items) { found == items[..done] }
+    }
+
+    found.push(try T.from_form(form))
+  }
+
+  found
+}
