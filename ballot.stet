@@ -7,16 +7,50 @@ must be proved
 
 part forms/canonical, forms/scalars, forms/records, forms/collections
 
+import sha256
 import type_parts
+import u128 { U128 }
 import ./fields
 import ./frames
+import ./generator
 import ./kinds
+
+// A record that a ballot's order can be drawn from. Its line says which field lists the candidates.
+pub trait Configuration: Canonical {
+  type Candidate: Copy + Owned
+
+  // This is a borrow, so that the list can't come from outside the record that seeds the draw.
+  candidates(self) -> [Self.Candidate] uses nothing
+}
+
+// What an office publishes: the configuration's bytes, their seed and the order that it drew.
+pub data Draw<Candidate: Owned> { encoding: List<u8>, seed: U128, order: List<Candidate> }
 
 // Why some bytes aren't the encoding of a configuration.
 // - `:wrong_type`: a field is missing or damaged, holds another kind of value, or breaks a rule.
 // - `:not_canonical`: there's a configuration in them, but its encoding is different, as when the
 //   bytes have a field too many. Their seed wouldn't be that configuration's.
 pub type DecodeError = wrong_type | not_canonical
+
+// Draws the order of a configuration's candidates.
+pub fn draw<T: Configuration>(configuration: T) -> Draw<T.Candidate> {
+  // No candidate is lost, repeated or added.
+  claim is_permutation(result.order, configuration.candidates())
+
+  // The order comes from the configuration's bytes, and from nothing else.
+  claim result.encoding == configuration.form(), result.seed == seed_of(result.encoding)
+  claim identical(result.order, generator.shuffled(configuration.candidates(), result.seed))
+
+  encoding = encode(configuration)
+  seed = seed_of(encoding)
+  Draw { encoding, seed, order: generator.shuffled(configuration.candidates(), seed) }
+}
+
+// Returns the first 16 bytes of an encoding's SHA-256 digest, as a big-endian number.
+pub fn seed_of(encoding: [u8]) -> U128 {
+  digest = sha256.sha256(encoding)
+  U128 { high: digest.load_be64(0), low: digest.load_be64(8) }
+}
 
 // Returns a configuration's canonical bytes.
 pub fn encode<T: Canonical>(configuration: T) -> List<u8> {

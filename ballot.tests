@@ -75,3 +75,37 @@ test "a list's order and the ends of its items count" {
   expect encode<List<Text>>(["ab", "c"]) != encode<List<Text>>(["a", "bc"])
   expect encode<List<Text>>([""]) != encode<List<Text>>([])
 }
+
+Slate is Configuration {
+  fn candidates(self) -> [Text] { @names }
+}
+
+test "the seed is the start of the SHA-256 digest" {
+  expect seed_of("abc").hex(32) == "ba7816bf8f01cfea414140de5dae2223"
+}
+
+test "a draw has each candidate once" (slate: Slate) {
+  expect draw(slate).order.sorted() == slate.names.sorted()
+}
+
+test "an observer who decodes the bytes repeats the draw" (slate: Slate) {
+  published = draw(slate)
+  expect draw(decode<Slate>(published.encoding)) == published
+}
+
+test "two candidates who share a name both get a place" {
+  expect draw(Slate { names: ["Lee", "Kim", "Lee"], rounds: [] }).order.count(name => name == "Lee")
+    == 2
+}
+
+test "every candidate gets every place about equally often" {
+  var counts = Map<(Text, Int), Int>()
+  for total in 0..5000 {
+    slate = Slate { names: ["A", "B", "C", "D", "E"], rounds: [[Seats { open: 0, total }]] }
+    for place, name in draw(slate).order { counts.increment((name, place)) }
+  }
+
+  // A count's standard deviation is 28, so this allows four of those.
+  expect counts.size == 25
+  expect counts.all((_, count) => 888 <= count <= 1112)
+}

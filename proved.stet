@@ -2,12 +2,28 @@
 // The prover works on one type at a time, so these are proved for sample configurations that have
 // every kind of field between them.
 
-import ./ballot { Canonical, decode, encode }
+import ./ballot { Canonical, Configuration, decode, draw, encode }
 
 pub data Seats { open: Int, total: Int } where open <= total
 pub data Candidate { name: Text, ward: Int }
 pub data Contest { title: Text, is_runoff: Bool, seats: Seats }
 pub data Slate { candidates: List<Candidate>, rounds: List<List<Int>> }
+
+pub Slate is Configuration {
+  fn candidates(self) -> [Candidate] { @candidates }
+}
+
+pub fn equal_slates_draw_alike(a: Slate, b: Slate) -> Bool {
+  claim result
+
+  a != b or draw(a) == draw(b)
+}
+
+pub fn no_candidate_is_lost(slate: Slate) -> List<Candidate> {
+  claim is_permutation(result, slate.candidates)
+
+  draw(slate).order
+}
 
 pub fn contests_keep_the_laws(a: Contest, b: Contest) -> Bool {
   claim result
