@@ -109,3 +109,47 @@ test "every candidate gets every place about equally often" {
   expect counts.size == 25
   expect counts.all((_, count) => 888 <= count <= 1112)
 }
+
+type Step = Int where 1 <= it <= 99
+type District = distinct Text
+type Rotation = fixed | swap(Int, Int) | by_batch(size: Int, step: Step) | in_turn(List<Rotation>)
+type ReorderedRotation = by_batch(step: Int, size: Int) | by_lot | fixed
+data Rules { district: District, rotation: Rotation, pinned: (Text, Int)?, note: Box<Text??> }
+
+test "a case and a tuple have the published forms" {
+  expect encode(Rotation.fixed) == "c\0\0\0\0\0\0\0\x05fixed\0\0\0\0\0\0\0\x01r".bytes
+  expect encode((true, 7)) == concat([
+    "r",
+    "\0\0\0\0\0\0\0\x14e\0\0\0\0\0\0\0\x010\0\0\0\0\0\0\0\x02b1",
+    "\0\0\0\0\0\0\0\x14e\0\0\0\0\0\0\0\x011\0\0\0\0\0\0\0\x02i7",
+  ])
+}
+
+test "variants, optionals, tuples and wrappers read back" (rules: Rules) {
+  expect decode<Rules>(encode(rules)) == rules
+}
+
+test "cases and their named values go by name" {
+  expect encode(Rotation.fixed) == encode(ReorderedRotation.fixed)
+  expect encode(Rotation.by_batch(size: 50, step: 2))
+    == encode(ReorderedRotation.by_batch(step: 2, size: 50))
+}
+
+test "values that have no names go by position" {
+  expect encode(Rotation.swap(1, 2)) != encode(Rotation.swap(2, 1))
+}
+
+test "none differs from an empty value" {
+  expect encode<Text?>(none) != encode<Text?>("")
+  expect encode<Text??>(none) != encode<Text??>(some(none))
+}
+
+test "a wrapper is written as what's in it" {
+  expect encode(District("North")) == encode<Text>("North")
+  expect encode<Step>(5) == encode(5)
+}
+
+test "an unknown case, or a number that's out of range, is refused" {
+  expect decode<Rotation>(encode(ReorderedRotation.by_lot)) fails :wrong_type
+  expect decode<Rotation>(encode(ReorderedRotation.by_batch(step: 100, size: 1))) fails :wrong_type
+}

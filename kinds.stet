@@ -7,3 +7,4 @@ pub const boolean: u8 = 'b'
 pub const integer: u8 = 'i'
 pub const text: u8 = 't'
 pub const list: u8 = 'l'
+pub const case: u8 = 'c'

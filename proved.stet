@@ -9,6 +9,11 @@ pub data Candidate { name: Text, ward: Int }
 pub data Contest { title: Text, is_runoff: Bool, seats: Seats }
 pub data Slate { candidates: List<Candidate>, rounds: List<List<Int>> }
 
+pub type Step = Int where 1 <= it <= 99
+pub type District = distinct Text
+pub type Rotation = fixed | by_precinct(Step) | swap(Int, Int) | by_batch(size: Int, step: Step)
+pub data Rules { district: District, rotation: Rotation, pinned: (Text, Int)?, note: Box<Text>? }
+
 pub Slate is Configuration {
   fn candidates(self) -> [Candidate] { @candidates }
 }
@@ -32,6 +37,12 @@ pub fn contests_keep_the_laws(a: Contest, b: Contest) -> Bool {
 }
 
 pub fn slates_keep_the_laws(a: Slate, b: Slate) -> Bool {
+  claim result
+
+  keeps_the_laws(a, b)
+}
+
+pub fn rules_keep_the_laws(a: Rules, b: Rules) -> Bool {
   claim result
 
   keeps_the_laws(a, b)

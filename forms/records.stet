@@ -1,4 +1,4 @@
-// # The form of a record
+// # The form of a record, a tuple or a wrapper
 // These proofs are made again for each record type that a program relies on.
 
 part of ballot
@@ -9,7 +9,10 @@ every record of Canonical is Canonical {
   fn to_form(self) -> List<u8> {
     _ = skips_nothing<Self>
     var writer = fields.Writer.new()
-    for part in Self { writer.add(part.name, self[part].to_form()) }
+    for part in Self {
+      writer.add(label(part.name, part.index), self[part].to_form())
+    }
+
     writer.finish()
   }
 
@@ -21,7 +24,26 @@ every record of Canonical is Canonical {
       has_fields_in_own_form(record)
     }
 
-    Self { for part<F> => try read_field<F>(bytes, part.name) } catch _ { none }
+    Self { for part<F> => try read_field<F>(bytes, label(part.name, part.index)) } catch _ { none }
+  }
+}
+
+// A refined or distinct type, a Box or a Frozen is written as the value in it.
+every wrapper of Canonical is Canonical {
+  spec fn form(self) -> [u8] {
+    var inner: List<u8> = []
+    for part in Self { inner = self[part].form() }
+    inner
+  }
+
+  fn to_form(self) -> List<u8> {
+    var inner = List<u8>()
+    for part in Self { inner = self[part].to_form() }
+    inner
+  }
+
+  fn from_form(bytes: [u8]) -> Self? {
+    Self { for part<F> => try F.from_form(bytes) } catch _ { none }
   }
 }
 
@@ -48,6 +70,17 @@ fn refuse_skipped(record: Str, skipped: [Str]) -> Bool {
   true
 }
 
+// A value that has no name, as in a tuple, goes by its position.
+spec fn label_of(name: [u8], index: Int) -> [u8] {
+  if name.size == 0 { signed_decimal(index) } else { name }
+}
+
+fn label(name: Str, index: Int) -> Text {
+  claim result.bytes == label_of(name, index)
+
+  if name.is_empty() { "{index}" } else { name }
+}
+
 fn read_field<F: Canonical>(bytes: [u8], name: Str) -> F? {
   claim every value: F {
     if fields.field_in(bytes, name) == value.form() { result is some(found) and found == value }
@@ -61,7 +94,7 @@ spec fn fields_of<R: record of Canonical>(record: R) -> [fields.Field] {
 
   var all: List<fields.Field> = []
   for part in R {
-    all = all + [fields.Field { name: part.name.bytes, value: record[part].form() }]
+    all = all + [fields.Field { name: label_of(part.name, part.index), value: record[part].form() }]
   }
 
   all
@@ -70,7 +103,8 @@ spec fn fields_of<R: record of Canonical>(record: R) -> [fields.Field] {
 spec fn has_fields_in<R: record of Canonical>(record: R, bytes: [u8]) -> Bool {
   var has_all = true
   for part in R {
-    has_all = has_all and fields.field_in(bytes, part.name) == record[part].form()
+    has_all =
+      has_all and fields.field_in(bytes, label_of(part.name, part.index)) == record[part].form()
   }
 
   has_all
@@ -84,5 +118,7 @@ proof fn has_fields_in_own_form<R: record of Canonical>(record: R) {
   fields.finds_each(fields_of(record))
 
   // This points the prover to each field in turn.
-  for part in R { prove fields_of(record)[part.index].name == part.name }
+  for part in R {
+    prove fields_of(record)[part.index].name == label_of(part.name, part.index)
+  }
 }
