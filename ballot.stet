@@ -5,7 +5,7 @@ pub module
 
 must be proved
 
-part forms/canonical, forms/scalars, forms/records, forms/variants, forms/collections
+part forms/canonical, forms/scalars, forms/numbers, forms/records, forms/variants, forms/collections
 
 import sha256
 import type_parts

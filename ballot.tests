@@ -1,3 +1,5 @@
+import time
+
 data Seats { open: Int, total: Int } where open <= total
 data Contest { title: Text, is_runoff: Bool, seats: Seats }
 data AnySeats { total: Int, open: Int }
@@ -152,4 +154,35 @@ test "a wrapper is written as what's in it" {
 test "an unknown case, or a number that's out of range, is refused" {
   expect decode<Rotation>(encode(ReorderedRotation.by_lot)) fails :wrong_type
   expect decode<Rotation>(encode(ReorderedRotation.by_batch(step: 100, size: 1))) fails :wrong_type
+}
+
+type Percent = Decimal(2)
+data Schedule { date: time.Date, closes: Moment, lasts: Duration, share: Percent, letter: Char }
+data Widths { signed: (i8, i16, i32), unsigned: (u8, u16, u32, u64) }
+
+test "dates, times and numbers of every width read back" (schedule: Schedule, widths: Widths) {
+  expect decode<Schedule>(encode(schedule)) == schedule
+  expect decode<Widths>(encode(widths)) == widths
+}
+
+test "times, decimals and characters have the published forms" {
+  expect encode(Moment.from_seconds(-1)) == "i-1000000".bytes
+  expect encode(2ms) == "i2000".bytes
+  expect encode(Percent.units(1250)) == "i1250".bytes
+  expect encode<Char>('ñ') == "tñ".bytes
+}
+
+test "a number's width leaves no trace, but has to hold it" {
+  expect encode(u8(200)) == encode(200)
+  expect encode(u64.max_value()) == "i18446744073709551615".bytes
+  expect decode<u8>(encode(each(-1, 256))) fails :wrong_type
+  expect decode<Moment>(encode(Int.max_value())) fails :wrong_type
+}
+
+data Day { year: Int, month: Int, day: Int }
+
+test "a date is a record, and has to be in the calendar" {
+  expect decode<time.Date>(encode(Day { year: 2028, month: 2, day: 29 }))
+    == time.Date.of(2028, 2, 29)
+  expect decode<time.Date>(encode(Day { year: 2027, month: 2, day: 29 })) fails :wrong_type
 }

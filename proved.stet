@@ -2,6 +2,7 @@
 // The prover works on one type at a time, so these are proved for sample configurations that have
 // every kind of field between them.
 
+import time
 import ./ballot { Canonical, Configuration, decode, draw, encode }
 
 pub data Seats { open: Int, total: Int } where open <= total
@@ -13,6 +14,10 @@ pub type Step = Int where 1 <= it <= 99
 pub type District = distinct Text
 pub type Rotation = fixed | by_precinct(Step) | swap(Int, Int) | by_batch(size: Int, step: Step)
 pub data Rules { district: District, rotation: Rotation, pinned: (Text, Int)?, note: Box<Text>? }
+
+pub type Percent = Decimal(2)
+pub data Schedule { date: time.Date, closes: Moment, lasts: Duration, share: Percent, letter: Char }
+pub data Widths { signed: (i8, i16, i32), unsigned: (u8, u16, u32, u64) }
 
 pub Slate is Configuration {
   fn candidates(self) -> [Candidate] { @candidates }
@@ -43,6 +48,18 @@ pub fn slates_keep_the_laws(a: Slate, b: Slate) -> Bool {
 }
 
 pub fn rules_keep_the_laws(a: Rules, b: Rules) -> Bool {
+  claim result
+
+  keeps_the_laws(a, b)
+}
+
+pub fn schedules_keep_the_laws(a: Schedule, b: Schedule) -> Bool {
+  claim result
+
+  keeps_the_laws(a, b)
+}
+
+pub fn widths_keep_the_laws(a: Widths, b: Widths) -> Bool {
   claim result
 
   keeps_the_laws(a, b)

@@ -1,4 +1,4 @@
-// # The forms of single values
+// # The forms of Bools and texts
 
 part of ballot
 
@@ -26,10 +26,10 @@ Text is Canonical {
   fn from_form(bytes: [u8]) -> Text? { copy try text_after(kinds.text, bytes) }
 }
 
-Int is Canonical {
-  spec fn form(self) -> [u8] { [kinds.integer] + signed_decimal(self) }
-  fn to_form(self) -> List<u8> { with_kind(kinds.integer, "{self}") }
-  fn from_form(bytes: [u8]) -> Int? { (try text_after(kinds.integer, bytes)).to_int() }
+Char is Canonical {
+  spec fn form(self) -> [u8] { [kinds.text] + "{self}".bytes }
+  fn to_form(self) -> List<u8> { with_kind(kinds.text, "{self}") }
+  fn from_form(bytes: [u8]) -> Char? { (try text_after(kinds.text, bytes)).chars.first() }
 }
 
 fn with_kind(kind: u8, text: Str) -> List<u8> {
