@@ -5,7 +5,13 @@ pub module
 
 must be proved
 
-part forms/canonical, forms/scalars, forms/numbers, forms/records, forms/variants, forms/collections
+part forms/canonical
+part forms/scalars
+part forms/numbers
+part forms/records
+part forms/variants
+part forms/lists
+part forms/sets
 
 import sha256
 import type_parts
@@ -14,6 +20,7 @@ import ./fields
 import ./frames
 import ./generator
 import ./kinds
+import ./unordered
 
 // A record that a ballot's order can be drawn from. Its line says which field lists the candidates.
 pub trait Configuration: Canonical {
@@ -55,6 +62,9 @@ pub fn seed_of(encoding: [u8]) -> U128 {
 // Returns a configuration's canonical bytes.
 pub fn encode<T: Canonical>(configuration: T) -> List<u8> {
   claim result == configuration.form()
+  claim every other: T {
+    if other == configuration { result == other.form() }
+  }
 
   configuration.to_form()
 }

@@ -186,3 +186,16 @@ test "a date is a record, and has to be in the calendar" {
     == time.Date.of(2028, 2, 29)
   expect decode<time.Date>(encode(Day { year: 2027, month: 2, day: 29 })) fails :wrong_type
 }
+
+test "a set has the published form" {
+  expect encode(Set.of([2, 10])) == "s\0\0\0\0\0\0\0\x03i10\0\0\0\0\0\0\0\x02i2".bytes
+}
+
+test "a set reads back, and the order of adding to it leaves no trace" (wards: List<Text>) {
+  expect decode<Set<Text>>(encode(Set.of(wards))) == Set.of(wards)
+  expect encode(Set.of(wards)) == encode(Set.of(wards.reversed()))
+}
+
+test "a set's items have to be in order, and not repeat" {
+  expect decode<Set<Int>>(frames.pack('s', [encode(2), encode(each(1, 2))])) fails :not_canonical
+}

@@ -8,3 +8,4 @@ pub const integer: u8 = 'i'
 pub const text: u8 = 't'
 pub const list: u8 = 'l'
 pub const case: u8 = 'c'
+pub const set: u8 = 's'

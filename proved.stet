@@ -8,7 +8,7 @@ import ./ballot { Canonical, Configuration, decode, draw, encode }
 pub data Seats { open: Int, total: Int } where open <= total
 pub data Candidate { name: Text, ward: Int }
 pub data Contest { title: Text, is_runoff: Bool, seats: Seats }
-pub data Slate { candidates: List<Candidate>, rounds: List<List<Int>> }
+pub data Slate { candidates: List<Candidate>, rounds: List<Set<Int>> }
 
 pub type Step = Int where 1 <= it <= 99
 pub type District = distinct Text

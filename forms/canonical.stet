@@ -8,8 +8,12 @@ pub trait Canonical: Equal + Owned reads, builds {
   // The one sequence of bytes that stands for this value.
   spec form(self) -> [u8]
 
+  // Equal values have the same form, even where their items were added in different orders.
   to_form(self) -> List<u8> uses nothing
     claim result == @form()
+    claim every other: Self {
+      if other == self { result == other.form() }
+    }
 
   // This may accept other bytes too, which `decode` then refuses.
   from_form(bytes: [u8]) -> Self? uses nothing

@@ -1,0 +1,60 @@
+// # The form of a set
+
+part of ballot
+
+Set<K: Canonical + Key + Copy> is Canonical {
+  spec fn form(self) -> [u8] { unordered.bagged(kinds.set, forms_of(@keys())) }
+
+  fn to_form(self) -> List<u8> {
+    prove every other: Set<K> {
+      if other == self { other.form() == @form() }
+    } by {
+      same_members_permute(other.keys(), @keys())
+      permutation_map(other.keys(), @keys(), key => key.form())
+      unordered.order_is_ignored(kinds.set, forms_of(other.keys()), forms_of(@keys()))
+    }
+
+    unordered.bag(kinds.set, write_each(@keys()))
+  }
+
+  fn from_form(bytes: [u8]) -> Set<K>? {
+    prove every set: Set<K> {
+      if bytes == set.form() {
+        frames.unpacked(kinds.set, bytes) is some(forms)
+          and is_permutation(forms, forms_of(set.keys()))
+      }
+    } by {
+      unordered.unbags(kinds.set, forms_of(set.keys()))
+    }
+
+    read_set<K>(try frames.unpack(kinds.set, bytes))
+  }
+}
+
+fn read_set<K: Canonical + Key + Copy>(forms: [[u8]]) -> Set<K>? {
+  claim every set: Set<K> {
+    if is_permutation(forms, forms_of(set.keys())) { result is some(found) and found == set }
+  }
+
+  var found = Set<K>()
+  for done, form in forms {
+    invariant every set: Set<K> {
+      if is_permutation(forms, forms_of(set.keys())) {
+        (every key in found { set.has(key) }) and every key in set {
+          if forms[..done].has(key.form()) { found.has(key) }
+        }
+      }
+    }
+
+    found.put(try K.from_form(form))
+  }
+
+  found
+}
+
+proof fn same_members_permute<K: Key>(a: [K], b: [K]) {
+  require a.all_distinct(key => key), b.all_distinct(key => key)
+  require every key in a { b.has(key) }, every key in b { a.has(key) }
+
+  claim is_permutation(a, b)
+}
