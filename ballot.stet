@@ -11,7 +11,7 @@ part forms/numbers
 part forms/records
 part forms/variants
 part forms/lists
-part forms/sets
+part forms/sets, forms/maps
 
 import sha256
 import type_parts

@@ -199,3 +199,34 @@ test "a set reads back, and the order of adding to it leaves no trace" (wards: L
 test "a set's items have to be in order, and not repeat" {
   expect decode<Set<Int>>(frames.pack('s', [encode(2), encode(each(1, 2))])) fails :not_canonical
 }
+
+data Offsets { by_precinct: Map<Text, Set<Int>>, names: List<Text> }
+
+Offsets is Configuration {
+  fn candidates(self) -> [Text] { @names }
+}
+
+test "a map has the published form" {
+  expect encode(Map.of_pairs([(2, true), (1, false)])) == concat([
+    "m",
+    "\0\0\0\0\0\0\0\x15e\0\0\0\0\0\0\0\x02i1\0\0\0\0\0\0\0\x02b0",
+    "\0\0\0\0\0\0\0\x15e\0\0\0\0\0\0\0\x02i2\0\0\0\0\0\0\0\x02b1",
+  ])
+}
+
+test "a map reads back" (offsets: Offsets) { expect decode<Offsets>(encode(offsets)) == offsets }
+
+test "equal configurations draw alike, however their maps were filled" (offsets: Offsets) {
+  var refilled = Offsets { by_precinct: Map(), names: offsets.names }
+  for entry in reverse offsets.by_precinct.entry_list() {
+    refilled.by_precinct.put(entry.key, Set.of(entry.value.keys().reversed()))
+  }
+
+  expect refilled == offsets
+  expect draw(refilled) == draw(offsets)
+}
+
+test "a map can't have two values for a key" {
+  entries = [false, true].map(value => frames.pack('e', [encode(1), encode(value)]))
+  expect decode<Map<Int, Bool>>(frames.pack('m', entries)) fails :not_canonical
+}

@@ -48,6 +48,7 @@ pub fn unpack(kind: u8, bytes: [u8]) -> List<[u8]>? {
 
 // Unpacking undoes packing, for any bytes that a program can hold.
 pub proof fn unpacks(kind: u8, items: [[u8]]) {
+  about packed(kind, items)
   claim if packed(kind, items).size < 1 << 64 { unpacked(kind, packed(kind, items)) == items }
 
   unframes(items)

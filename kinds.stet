@@ -9,3 +9,4 @@ pub const text: u8 = 't'
 pub const list: u8 = 'l'
 pub const case: u8 = 'c'
 pub const set: u8 = 's'
+pub const map: u8 = 'm'

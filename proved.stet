@@ -8,7 +8,7 @@ import ./ballot { Canonical, Configuration, decode, draw, encode }
 pub data Seats { open: Int, total: Int } where open <= total
 pub data Candidate { name: Text, ward: Int }
 pub data Contest { title: Text, is_runoff: Bool, seats: Seats }
-pub data Slate { candidates: List<Candidate>, rounds: List<Set<Int>> }
+pub data Slate { candidates: List<Candidate>, offsets: Map<Text, List<Set<Int>>> }
 
 pub type Step = Int where 1 <= it <= 99
 pub type District = distinct Text
@@ -69,15 +69,17 @@ fn keeps_the_laws<T: Canonical>(a: T, b: T) -> Bool {
   claim result
 
   // Decoding gives back what was encoded.
-  if not reads_back(a) or not reads_back(b) { return false }
+  encoding = encode(a)
+  decoded = decode<T>(encoding) catch _ { return false }
+  if decoded != a { return false }
 
   // Two configurations have the same bytes if they're equal, and only then.
-  (encode(a) == encode(b)) == (a == b)
+  proof equal_to_the_same(decoded, b, a)
+  (encode(b) == encoding) == (b == a)
 }
 
-fn reads_back<T: Canonical>(configuration: T) -> Bool {
-  decoded = decode<T>(encode(configuration)) catch _ { return false }
-  decoded == configuration
+proof fn equal_to_the_same<T: Equal>(value: T, a: T, b: T) {
+  claim if value == a and value == b { a == b }
 }
 
 // The same fields as Seats and Contest, in other orders.

@@ -1,6 +1,6 @@
 // # Items that have no order
-// A record's fields and a set's items are written in the order of their bytes, so the order in
-// which they were declared or added leaves no trace.
+// A record's fields, a set's items and a map's entries are written in the order of their bytes,
+// so the order in which they were declared or added leaves no trace.
 
 import ./frames { pack, packed, unpacked }
 

@@ -1,0 +1,103 @@
+// # The form of a map
+
+part of ballot
+
+Map<K: Canonical + Key + Copy, V: Canonical + Copy> is Canonical {
+  spec fn form(self) -> [u8] { unordered.bagged(kinds.map, entry_forms(self, @keys())) }
+
+  fn to_form(self) -> List<u8> {
+    entries = write_entries(self)
+    prove every other: Map<K, V> {
+      if other == self { other.form() == unordered.bagged(kinds.map, entries) }
+    } by {
+      same_members_permute(other.keys(), @keys())
+      permutation_map(other.keys(), @keys(), key => entry_form(other, key))
+      unordered.order_is_ignored(
+        kinds.map,
+        entry_forms(other, other.keys()),
+        entry_forms(other, @keys()),
+      )
+    }
+
+    unordered.bag(kinds.map, entries)
+  }
+
+  fn from_form(bytes: [u8]) -> Map<K, V>? {
+    prove every map: Map<K, V> {
+      if bytes == map.form() {
+        frames.unpacked(kinds.map, bytes) is some(entries)
+          and is_permutation(entries, entry_forms(map, map.keys()))
+      }
+    } by {
+      unordered.unbags(kinds.map, entry_forms(map, map.keys()))
+    }
+
+    read_map<K, V>(try frames.unpack(kinds.map, bytes))
+  }
+}
+
+spec fn entry_form<K: Canonical + Key, V: Canonical>(map: Map<K, V>, key: K) -> [u8] {
+  if map.get(key) is some(value) { fields.entry_bytes(key.form(), value.form()) } else { [] }
+}
+
+spec fn entry_forms<K: Canonical + Key, V: Canonical>(map: Map<K, V>, keys: [K]) -> [[u8]] {
+  keys.map(key => entry_form(map, key))
+}
+
+fn write_entries<K: Canonical + Key + Copy, V: Canonical>(map: Map<K, V>) -> List<List<u8>> {
+  claim result == entry_forms(map, map.keys())
+  claim every other: Map<K, V> {
+    if other == map { result == entry_forms(other, map.keys()) }
+  }
+
+  var entries = List<List<u8>>()
+  keys = map.keys()
+  for done, key in keys {
+    invariant entries == entry_forms(map, keys[..done])
+    invariant every other: Map<K, V> {
+      if other == map { entries == entry_forms(other, keys[..done]) }
+    }
+
+    entries.push(frames.pack(kinds.entry, [key.to_form(), map[key].to_form()]))
+  }
+
+  entries
+}
+
+fn read_map<K: Canonical + Key + Copy, V: Canonical + Copy>(entries: [[u8]]) -> Map<K, V>? {
+  claim every map: Map<K, V> {
+    if is_permutation(entries, entry_forms(map, map.keys())) {
+      result is some(found) and found == map
+    }
+  }
+
+  var found = Map<K, V>()
+  for done, entry in entries {
+    invariant every map: Map<K, V> {
+      if is_permutation(entries, entry_forms(map, map.keys())) {
+        (every key, value in found { map.get(key) is some(expected) and value == expected })
+          and every key, _ in map {
+            if entries[..done].has(entry_form(map, key)) { found.has(key) }
+          }
+      }
+    }
+
+    (key, value) = try read_entry<K, V>(entry)
+    found.put(key, value)
+  }
+
+  found
+}
+
+fn read_entry<K: Canonical, V: Canonical>(entry: [u8]) -> (K, V)? {
+  claim every key: K {
+    every value: V {
+      if entry == fields.entry_bytes(key.form(), value.form()) {
+        result is some(found) and found.0 == key and found.1 == value
+      }
+    }
+  }
+
+  [key_form, value_form] = (try frames.unpack(kinds.entry, entry))[..] else return none
+  (try K.from_form(key_form), try V.from_form(value_form))
+}
