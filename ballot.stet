@@ -20,6 +20,7 @@ import ./fields
 import ./frames
 import ./generator
 import ./kinds
+import ./readable
 import ./unordered
 
 // A record that a ballot's order can be drawn from. Its line says which field lists the candidates.
@@ -38,6 +39,9 @@ pub data Draw<Candidate: Owned> { encoding: List<u8>, seed: U128, order: List<Ca
 // - `:not_canonical`: there's a configuration in them, but its encoding is different, as when the
 //   bytes have a field too many. Their seed wouldn't be that configuration's.
 pub type DecodeError = wrong_type | not_canonical
+
+// Some bytes aren't the encoding of any configuration. `path` says where they go wrong.
+pub type Malformed = readable.Malformed
 
 // Draws the order of a configuration's candidates.
 pub fn draw<T: Configuration>(configuration: T) -> Draw<T.Candidate> {
@@ -79,4 +83,15 @@ pub fn decode<T: Canonical>(encoding: [u8]) -> T fails DecodeError {
   configuration = T.from_form(encoding) else fail :wrong_type
   if configuration.to_form() != encoding { fail :not_canonical }
   configuration
+}
+
+// Returns an encoding as lines such as `candidates[0].name = "Ada"`. It needs no type, so an
+// observer can read bytes that don't decode as the record that they expected.
+pub fn describe(encoding: [u8]) -> Text fails Malformed {
+  var lines = List<Text>()
+  for path, value in readable.values(encoding) {
+    lines.push(if path.is_empty() { value } else { "{path} = {value}" })
+  }
+
+  lines.join("\n")
 }

@@ -1,0 +1,89 @@
+import ./ballot { describe, encode }
+
+type Rotation = fixed | by_batch(size: Int, step: Int)
+data Candidate { name: Text, is_incumbent: Bool }
+data Nothing {}
+
+data Contest {
+  title: Text,
+  candidates: List<Candidate>,
+  rotation: Rotation,
+  offsets: Map<Text, Int>,
+  swaps: Map<(u8, u8), Nothing>,
+  wards: Set<Int>,
+  note: Text?,
+}
+
+fn sample() -> Contest {
+  Contest {
+    title: "Mayor",
+    candidates: [Candidate { name: "Ada", is_incumbent: true }],
+    rotation: :by_batch(size: 50, step: -1),
+    offsets: Map.of_pairs<Text, Int>([("North", 3)]),
+    swaps: Map.of_pairs([((u8(1), u8(2)), Nothing {})]),
+    wards: Set.of([7, 4]),
+    note: none,
+  }
+}
+
+test "each value has a line, with the fields in alphabetical order" {
+  expect describe(encode(sample())) == """
+    candidates = list of 1
+    candidates[0].is_incumbent = true
+    candidates[0].name = "Ada"
+    note = :none
+    offsets = map of 1
+    offsets["North"] = 3
+    rotation = :by_batch
+    rotation.size = 50
+    rotation.step = -1
+    swaps = map of 1
+    swaps[#0].key.0 = 1
+    swaps[#0].key.1 = 2
+    swaps[#0].value = empty record
+    title = "Mayor"
+    wards = set of 2
+    wards[0] = 4
+    wards[1] = 7
+    """
+}
+
+test "every configuration can be described" (contest: Contest) {
+  expect describe(encode(contest)) succeeds
+}
+
+test shown_text {
+  `Al "Bud" \ Jr`  => `"Al \"Bud\" \\ Jr"`
+  "a\nb\tc"        => `"a\u{a}b\u{9}c"`
+  "Zo\u{eb}"       => "\"Zo\u{eb}\" (\"Zo\\u\{eb}\")"
+  "Zoe\u{308}"     => "\"Zoe\u{308}\" (\"Zoe\\u\{308}\")"
+  "\u{202e}backed" => `"\u{202e}backed"`
+}
+
+fn record(fields: [(Str, Str)]) -> List<u8> {
+  frames.pack('r', fields.map(((name, value)) => frames.pack('e', [
+    copy name.bytes,
+    copy value.bytes,
+  ])))
+}
+
+test "a forged name can't pass for a path" {
+  expect describe(record([("a.b", "i1")])) == `"a.b" = 1`
+}
+
+test "a value that isn't canonical is refused by its path" {
+  bad = each("", "x", "b2", "b", "i", "i-", "i-0", "i01", "i+1", "i1x", "l\0", "c", "e")
+  expect describe(record([("seats", bad)])) fails Malformed { path: "seats" }
+}
+
+test "text that isn't UTF-8, and items that repeat or are out of order, are refused" {
+  expect describe(['t', 0xff]) fails Malformed { path: "" }
+  expect describe(record([("b", "i1"), ("a", "i1")])) fails Malformed { path: "" }
+  expect describe(record([("a", "i1"), ("a", "i2")])) fails Malformed { path: "" }
+  expect describe(frames.pack('s', [encode(1), encode(1)])) fails Malformed { path: "" }
+}
+
+test "a refusal says where" {
+  expect "{Malformed { path: "seats" }}" == "seats isn't canonical"
+  expect "{Malformed { path: "" }}" == "this isn't a canonical encoding"
+}
