@@ -43,6 +43,16 @@ pub type DecodeError = wrong_type | not_canonical
 // Some bytes aren't the encoding of any configuration. `path` says where they go wrong.
 pub type Malformed = readable.Malformed
 
+// A place where two encodings disagree, with what each has there, or none if it has no such line.
+pub data Difference { path: Text, ours: Text?, theirs: Text? }
+
+Difference is Shown {
+  fn text(self) -> Text {
+    values = "we have {@ours else "no such value"}, and they have {@theirs else "no such value"}"
+    if @path.is_empty() { values } else { "{@path}: {values}" }
+  }
+}
+
 // Draws the order of a configuration's candidates.
 pub fn draw<T: Configuration>(configuration: T) -> Draw<T.Candidate> {
   // No candidate is lost, repeated or added.
@@ -94,4 +104,25 @@ pub fn describe(encoding: [u8]) -> Text fails Malformed {
   }
 
   lines.join("\n")
+}
+
+// Returns each line of `describe` on which two encodings disagree. Those that only `theirs` has
+// come last.
+pub fn differences(ours: [u8], theirs: [u8]) -> List<Difference> fails Malformed {
+  our_values = readable.values(ours)
+  their_values = readable.values(theirs)
+
+  var found = List<Difference>()
+  for path, value in our_values {
+    their_value = their_values.get(path)
+    if their_value != value {
+      found.push(Difference { path, ours: value, theirs: their_value })
+    }
+  }
+
+  for path, value in their_values {
+    if not our_values.has(path) { found.push(Difference { path, ours: none, theirs: value }) }
+  }
+
+  found
 }

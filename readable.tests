@@ -1,4 +1,4 @@
-import ./ballot { describe, encode }
+import ./ballot { Difference, describe, differences, encode }
 
 type Rotation = fixed | by_batch(size: Int, step: Int)
 data Candidate { name: Text, is_incumbent: Bool }
@@ -86,4 +86,45 @@ test "text that isn't UTF-8, and items that repeat or are out of order, are refu
 test "a refusal says where" {
   expect "{Malformed { path: "seats" }}" == "seats isn't canonical"
   expect "{Malformed { path: "" }}" == "this isn't a canonical encoding"
+}
+
+fn dispute(ours: [u8], theirs: [u8]) -> List<Text> {
+  differences(ours, theirs).map(difference => "{difference}")
+}
+
+test "a dispute is traced to the field that differs" {
+  var theirs = sample()
+  theirs.candidates[0].name = "Ada "
+  expect differences(encode(sample()), encode(theirs))
+    == [Difference { path: "candidates[0].name", ours: `"Ada"`, theirs: `"Ada "` }]
+}
+
+test "a value that only one side has is a difference" {
+  var theirs = sample()
+  theirs.offsets = Map.of_pairs<Text, Int>([("South", 3)])
+  expect dispute(encode(sample()), encode(theirs)) == [
+    `offsets["North"]: we have 3, and they have no such value`,
+    `offsets["South"]: we have no such value, and they have 3`,
+  ]
+}
+
+test "values that aren't records can be compared too" {
+  expect dispute(encode(1), encode<Text>("1")) == [`we have 1, and they have "1"`]
+}
+
+test "only equal configurations have no differences" (a: Contest, b: Contest) {
+  expect differences(encode(a), encode(a)).is_empty()
+  expect differences(encode(a), encode(b)).is_empty() == (a == b)
+}
+
+test "a change to any one bit is either refused or shown" {
+  encoding = encode(sample())
+  for at in 0..encoding.size {
+    for bit in 0..8 {
+      var damaged = copy encoding
+      damaged[at] ^= u8(1) << bit
+      found = differences(encoding, damaged) catch _ { continue }
+      expect not found.is_empty()
+    }
+  }
 }
