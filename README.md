@@ -1,4 +1,101 @@
 # ballot
 
-A Stet package that draws the order of the candidates on a ballot from a configuration record, so
-that any observer who holds the record can repeat the draw.
+A Stet package that draws the order of the candidates on a ballot, so that any observer can repeat
+the draw. The office designs its own configuration record. The package encodes it field by field,
+hashes the bytes into a seed, and shuffles the candidates with a published generator.
+
+Add it with `stet add DIR elections/ballot`, where DIR is this folder.
+
+```stet
+import elections/ballot { Configuration }
+
+data Contest { title: Text, district: Text, candidates: List<Text>, lottery: List<Int> }
+
+Contest is Configuration {
+  fn candidates(self) -> [Text] { @candidates }
+}
+
+fn main() {
+  contest = Contest {
+    title: "Mayor",
+    district: "Riverside",
+    candidates: ["Ada", "Ben", "Cleo"],
+    lottery: [4, 17, 31],
+  }
+
+  drawn = ballot.draw(contest)
+  Console.print(ballot.describe(drawn.encoding))
+  Console.print("{drawn.seed.hex(32)}: {drawn.order.join(", ")}")
+}
+```
+
+| Call | What it returns |
+|-|-|
+| `draw(configuration)` | The `encoding`, the `seed` and the `order` |
+| `encode(configuration)` | The canonical bytes |
+| `decode<T>(encoding)` | The configuration. It fails unless these are exactly its canonical bytes |
+| `seed_of(encoding)` | The 128-bit seed |
+| `describe(encoding)` | A line for each value, such as `candidates[0] = "Ada"` |
+| `differences(ours, theirs)` | The lines on which two encodings disagree |
+
+demo/main.stet has a draw and a dispute. Build it with `stet build demo/main.stet -o tmp/demo`.
+
+**Whoever writes the record can try variations until they like the order.** So publish the record
+first, and leave one field, such as `lottery` above, for a public random number that comes later.
+
+## What a record can hold
+Text, Char, Bool, integers of up to 64 bits, Decimals, Moments, Durations, lists, sets, maps,
+optionals, tuples, variants, refined and distinct types, and other records, such as `time.Date`.
+A record with private fields needs the line `Contest is ballot.Canonical { may read, build }`.
+A float, an i128, an array, a borrow or a skipped field stops the build.
+
+## Checking a draw without this package
+**The encoding.** A value is one ASCII letter and then a body. A *frame* is a count of bytes, as a
+big-endian 64-bit number, and then those bytes. *Sorted* means in ascending order of the items'
+bytes, before they're framed.
+
+| Value | Letter | Body |
+|-|-|-|
+| Bool | `b` | The digit `0` or `1` |
+| Integer | `i` | Its decimal digits with no leading zeros, after `-` if it's negative |
+| Text, Char | `t` | Its UTF-8 |
+| List | `l` | A frame for each item, in order |
+| Set | `s` | A frame for each item, sorted |
+| Record, tuple | `r` | A frame for each field's entry, sorted |
+| Map | `m` | A frame for each entry, sorted |
+| Entry | `e` | A frame for the field's name or the encoded key, and a frame for the value |
+| Case, optional | `c` | A frame for the case's name, and a frame for a record of its values |
+
+A name is plain UTF-8, with no letter before it. A value that has no name goes by its position: `0`,
+`1` and so on. An optional's cases are `none` and `some`. A refined or distinct type is the value in
+it. A Decimal is the integer that counts its last place, a Duration its microseconds, and a Moment
+the microseconds since 1970 in UTC.
+
+**The seed and the order.** The seed is the first 16 bytes of the encoding's SHA-256 digest. It's
+the starting state of PCG-DXSM, the generator that Go's `math/rand/v2` calls `NewPCG`, which drives
+a Fisher-Yates shuffle of the candidates as they're listed. In Python:
+
+```python
+import hashlib
+
+def draw(encoding, candidates):
+    state = int.from_bytes(hashlib.sha256(encoding).digest()[:16], "big")
+
+    def word():
+        nonlocal state
+        state = (state * 0x2360ED051FC65DA44385DF649FCCF645
+                 + 0x5851F42D4C957F2D14057B7EF767814F) % 2**128
+        high, low = divmod(state, 2**64)
+        mixed = (high ^ high >> 32) * 0xDA942042E4DD58B5 % 2**64
+        return (mixed ^ mixed >> 48) * (low | 1) % 2**64
+
+    order = list(candidates)
+    for last in range(len(order) - 1, 0, -1):
+        while (number := word()) < 2**64 % (last + 1):
+            pass  # These few words would favor some choices.
+        other = number % (last + 1)
+        order[last], order[other] = order[other], order[last]
+    return order
+```
+
+With 35 candidates or more there are more orders than seeds, so not every order can come up.
