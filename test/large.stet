@@ -1,0 +1,35 @@
+// Takes a configuration that's far larger than any real one through each of the package's calls.
+
+import ballot { Configuration }
+
+const count = 200_000
+
+data Candidate { name: Text, number: Int }
+data Contest { candidates: List<Candidate>, offsets: Map<Text, Int>, wards: Set<Int> }
+
+Contest is Configuration {
+  fn candidates(self) -> [Candidate] { @candidates }
+}
+
+fn main() {
+  numbers = List.filled_by(count, number => number)
+  var contest = Contest {
+    candidates: numbers.map(number => Candidate { name: "Candidate {number}", number }),
+    offsets: Map.of(numbers, number => ("Precinct {number}", number)),
+    wards: Set.of(numbers),
+  }
+
+  drawn = ballot.draw(contest)
+  check(drawn.order != contest.candidates, "the candidates are shuffled")
+  check(drawn.order.sorted_by(each => each.number) == contest.candidates, "each has one place")
+  check(ballot.decode<Contest>(drawn.encoding) == contest, "the bytes decode")
+  check(ballot.describe(drawn.encoding).lines().size == 4 * count + 3, "each value has a line")
+
+  contest.offsets["Precinct 7"] = 8
+  paths = ballot.differences(ballot.encode(contest), drawn.encoding).map(found => found.path)
+  check(paths == [`offsets["Precinct 7"]`], "one change is traced")
+}
+
+fn check(holds: Bool, what: Str) {
+  if not holds { panic("expected that {what}") }
+}
