@@ -10,13 +10,8 @@ Map<K: Canonical + Key + Copy, V: Canonical + Copy> is Canonical {
     prove every other: Map<K, V> {
       if other == self { other.form() == unordered.bagged(kinds.map, entries) }
     } by {
-      same_members_permute(other.keys(), @keys())
-      permutation_map(other.keys(), @keys(), key => entry_form(other, key))
-      unordered.order_is_ignored(
-        kinds.map,
-        entry_forms(other, other.keys()),
-        entry_forms(other, @keys()),
-      )
+      equal_maps_share_keys(other, self)
+      key_order_is_ignored(other, @keys())
     }
 
     unordered.bag(kinds.map, entries)
@@ -100,4 +95,36 @@ fn read_entry<K: Canonical, V: Canonical>(entry: [u8]) -> (K, V)? {
 
   [key_form, value_form] = (try frames.unpack(kinds.entry, entry))[..] else return none
   (try K.from_form(key_form), try V.from_form(value_form))
+}
+
+// These lemmas are kept small, because each importer proves them again for its own types of map.
+proof fn equal_maps_share_keys<K: Key + Copy, V: Equal>(a: Map<K, V>, b: Map<K, V>) {
+  require a == b
+
+  claim is_permutation(a.keys(), b.keys())
+
+  // Equal maps have the same keys, and neither lists one twice.
+  prove every key: K { a.has(key) == b.has(key) }
+
+  // What `keys` lists is what `has` finds.
+  lists_each_key_once(a)
+
+  // The same goes for the other map.
+  lists_each_key_once(b)
+  same_members_permute(a.keys(), b.keys())
+}
+
+proof fn lists_each_key_once<K: Key + Copy, V>(map: Map<K, V>) {
+  claim map.keys().all_distinct(key => key)
+  claim every key: K { map.keys().has(key) == map.has(key) }
+}
+
+proof fn key_order_is_ignored<K: Canonical + Key + Copy, V: Canonical>(map: Map<K, V>, keys: [K]) {
+  require is_permutation(map.keys(), keys)
+
+  claim unordered.bagged(kinds.map, entry_forms(map, map.keys()))
+    == unordered.bagged(kinds.map, entry_forms(map, keys))
+
+  permutation_map(map.keys(), keys, key => entry_form(map, key))
+  unordered.order_is_ignored(kinds.map, entry_forms(map, map.keys()), entry_forms(map, keys))
 }
