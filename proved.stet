@@ -12,7 +12,14 @@ pub data Slate { candidates: List<Candidate>, offsets: Map<Text, List<Set<Int>>>
 
 pub type Step = Int where 1 <= it <= 99
 pub type District = distinct Text
-pub type Rotation = fixed | by_precinct(Step) | swap(Int, Int) | by_batch(size: Int, step: Step)
+
+pub type Rotation =
+  | fixed
+  | by_precinct(Step)
+  | swap(Int, Int)
+  | by_batch(size: Int, step: Step)
+  | in_turn(List<Rotation>)
+
 pub data Rules { district: District, rotation: Rotation, pinned: (Text, Int)?, note: Box<Text>? }
 
 pub type Percent = Decimal(2)

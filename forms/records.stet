@@ -10,7 +10,10 @@ every record of Canonical is Canonical {
     _ = skips_nothing<Self>
     var writer = fields.Writer.new()
     for part in Self {
-      writer.add(label(part.name, part.index), self[part].to_form())
+      write_field(edit writer, part.name, part.index, self[part])
+
+      // This step keeps the proof quick for a record with many fields.
+      prove writer.fields == fields_of(self)[..part.index + 1]
     }
 
     writer.finish()
@@ -24,7 +27,7 @@ every record of Canonical is Canonical {
       has_fields_in_own_form(record)
     }
 
-    Self { for part<F> => try read_field<F>(bytes, label(part.name, part.index)) } catch _ { none }
+    Self { for part<F> => try read_field<F>(bytes, part.name, part.index) } catch _ { none }
   }
 }
 
@@ -81,30 +84,51 @@ fn label(name: Str, index: Int) -> Text {
   if name.is_empty() { "{index}" } else { name }
 }
 
-fn read_field<F: Canonical>(bytes: [u8], name: Str) -> F? {
-  claim every value: F {
-    if fields.field_in(bytes, name) == value.form() { result is some(found) and found == value }
+fn write_field<F: Canonical>(edit writer: fields.Writer, name: Str, index: Int, value: F) {
+  claim writer.fields == old writer.fields + [field_of(name, index, value)]
+  claim every other: F {
+    if other == value { field_of(name, index, other) == field_of(name, index, value) }
   }
 
-  F.from_form(try fields.find(bytes, name))
+  writer.add(label(name, index), value.to_form())
+}
+
+fn read_field<F: Canonical>(bytes: [u8], name: Str, index: Int) -> F? {
+  claim every value: F {
+    if holds(bytes, field_of(name, index, value)) { result is some(found) and found == value }
+  }
+
+  F.from_form(try fields.find(bytes, label(name, index)))
+}
+
+spec fn field_of<F: Canonical>(name: [u8], index: Int, value: F) -> fields.Field {
+  opaque
+
+  claim result.name == label_of(name, index)
+
+  fields.Field { name: label_of(name, index), value: value.form() }
+}
+
+spec fn holds(bytes: [u8], field: fields.Field) -> Bool {
+  opaque
+
+  fields.field_in(bytes, field.name) == field.value
 }
 
 spec fn fields_of<R: record of Canonical>(record: R) -> [fields.Field] {
   opaque
 
-  var all: List<fields.Field> = []
-  for part in R {
-    all = all + [fields.Field { name: label_of(part.name, part.index), value: record[part].form() }]
-  }
+  claim result.size == R.facts.size
 
+  var all: List<fields.Field> = []
+  for part in R { all = all + [field_of(part.name, part.index, record[part])] }
   all
 }
 
 spec fn has_fields_in<R: record of Canonical>(record: R, bytes: [u8]) -> Bool {
   var has_all = true
   for part in R {
-    has_all =
-      has_all and fields.field_in(bytes, label_of(part.name, part.index)) == record[part].form()
+    has_all = has_all and holds(bytes, field_of(part.name, part.index, record[part]))
   }
 
   has_all
@@ -115,10 +139,21 @@ proof fn has_fields_in_own_form<R: record of Canonical>(record: R) {
 
   claim if bytes.size < 1 << 64 { has_fields_in(record, bytes) }
 
+  has_distinct_names(record)
   fields.finds_each(fields_of(record))
 
   // This points the prover to each field in turn.
   for part in R {
+    prove fields_of(record)[part.index] == field_of(part.name, part.index, record[part])
+  }
+}
+
+proof fn has_distinct_names<R: record of Canonical>(record: R) {
+  claim fields.have_distinct_names(fields_of(record))
+
+  // Taking one field at a time keeps the proof quick for a record with many.
+  for part in R {
     prove fields_of(record)[part.index].name == label_of(part.name, part.index)
+    prove every i in 0..part.index { fields_of(record)[i].name != label_of(part.name, part.index) }
   }
 }

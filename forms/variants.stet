@@ -13,7 +13,7 @@ every variant of Canonical is Canonical {
       for case(values) => {
         var writer = fields.Writer.new()
         for part in case {
-          writer.add(label(part.name, part.index), values[part].to_form())
+          write_field(edit writer, part.name, part.index, values[part])
         }
 
         frames.pack(kinds.case, [copy case.name.bytes, writer.finish()])
@@ -33,7 +33,7 @@ every variant of Canonical is Canonical {
 
     for case in Self {
       if name == case.name.bytes {
-        return case { for part<F> => try read_field<F>(values, label(part.name, part.index)) }
+        return case { for part<F> => try read_field<F>(values, part.name, part.index) }
       }
     }
 
@@ -53,10 +53,7 @@ spec fn values_of<V: variant of Canonical>(variant: V) -> [fields.Field] {
   match variant {
     for case(values) => {
       var all: List<fields.Field> = []
-      for part in case {
-        all = all
-          + [fields.Field { name: label_of(part.name, part.index), value: values[part].form() }]
-      }
+      for part in case { all = all + [field_of(part.name, part.index, values[part])] }
 
       all
     }
