@@ -77,7 +77,7 @@ pub fn seed_of(encoding: [u8]) -> U128 {
 pub fn encode<T: Canonical>(configuration: T) -> List<u8> {
   claim result == configuration.form()
   claim every other: T {
-    if other == configuration { result == other.form() }
+    if configuration == other { result == other.form() }
   }
 
   configuration.to_form()

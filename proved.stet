@@ -81,8 +81,8 @@ fn keeps_the_laws<T: Canonical>(a: T, b: T) -> Bool {
   if decoded != a { return false }
 
   // Two configurations have the same bytes if they're equal, and only then.
-  proof equal_to_the_same(decoded, b, a)
-  (encode(b) == encoding) == (b == a)
+  proof equal_to_the_same(decoded, a, b)
+  (encode(b) == encoding) == (a == b)
 }
 
 proof fn equal_to_the_same<T: Equal>(value: T, a: T, b: T) {

@@ -12,7 +12,7 @@ pub trait Canonical: Equal + Owned reads, builds {
   to_form(self) -> List<u8> uses nothing
     claim result == @form()
     claim every other: Self {
-      if other == self { result == other.form() }
+      if self == other { result == other.form() }
     }
 
   // This may accept other bytes too, which `decode` then refuses.
@@ -20,4 +20,6 @@ pub trait Canonical: Equal + Owned reads, builds {
     claim every value: Self {
       if bytes == value.form() { result is some(found) and found == value }
     }
+
+  else "It has no canonical form. A configuration can hold texts, integers, Decimals, lists, sets, maps, variants and records."
 }

@@ -24,14 +24,14 @@ spec fn forms_of<T: Canonical>(items: [T]) -> [[u8]] { items.map(item => item.fo
 fn write_each<T: Canonical>(items: [T]) -> List<List<u8>> {
   claim result == forms_of(items)
   claim every others: List<T> {
-    if others == items { result == forms_of(others) }
+    if items == others { result == forms_of(others) }
   }
 
   var forms = List<List<u8>>()
   for done, item in items {
     invariant forms == forms_of(items[..done])
     invariant every others: List<T> {
-      if others == items { forms == forms_of(others[..done]) }
+      if items == others { forms == forms_of(others[..done]) }
     }
 
     forms.push(item.to_form())

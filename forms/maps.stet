@@ -8,9 +8,9 @@ Map<K: Canonical + Key + Copy, V: Canonical + Copy> is Canonical {
   fn to_form(self) -> List<u8> {
     entries = write_entries(self)
     prove every other: Map<K, V> {
-      if other == self { other.form() == unordered.bagged(kinds.map, entries) }
+      if self == other { other.form() == unordered.bagged(kinds.map, entries) }
     } by {
-      equal_maps_share_keys(other, self)
+      equal_maps_share_keys(self, other)
       key_order_is_ignored(other, @keys())
     }
 
@@ -42,18 +42,19 @@ spec fn entry_forms<K: Canonical + Key, V: Canonical>(map: Map<K, V>, keys: [K])
 fn write_entries<K: Canonical + Key + Copy, V: Canonical>(map: Map<K, V>) -> List<List<u8>> {
   claim result == entry_forms(map, map.keys())
   claim every other: Map<K, V> {
-    if other == map { result == entry_forms(other, map.keys()) }
+    if map == other { result == entry_forms(other, map.keys()) }
   }
 
   var entries = List<List<u8>>()
-  keys = map.keys()
-  for done, key in keys {
-    invariant entries == entry_forms(map, keys[..done])
+  spec keys = map.keys()
+  for key, value in map {
+    invariant entries.size + _rest.size() == map.size
+    invariant entries == entry_forms(map, keys[..entries.size])
     invariant every other: Map<K, V> {
-      if other == map { entries == entry_forms(other, keys[..done]) }
+      if map == other { entries == entry_forms(other, keys[..entries.size]) }
     }
 
-    entries.push(frames.pack(kinds.entry, [key.to_form(), map[key].to_form()]))
+    entries.push(frames.pack(kinds.entry, [key.to_form(), value.to_form()]))
   }
 
   entries
@@ -101,7 +102,7 @@ fn read_entry<K: Canonical, V: Canonical>(entry: [u8]) -> (K, V)? {
 proof fn equal_maps_share_keys<K: Key + Copy, V: Equal>(a: Map<K, V>, b: Map<K, V>) {
   require a == b
 
-  claim is_permutation(a.keys(), b.keys())
+  claim is_permutation(b.keys(), a.keys())
 
   // Equal maps have the same keys, and neither lists one twice.
   prove every key: K { a.has(key) == b.has(key) }
@@ -111,7 +112,7 @@ proof fn equal_maps_share_keys<K: Key + Copy, V: Equal>(a: Map<K, V>, b: Map<K, 
 
   // The same goes for the other map.
   lists_each_key_once(b)
-  same_members_permute(a.keys(), b.keys())
+  same_members_permute(b.keys(), a.keys())
 }
 
 proof fn lists_each_key_once<K: Key + Copy, V>(map: Map<K, V>) {

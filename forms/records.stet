@@ -87,7 +87,9 @@ fn label(name: Str, index: Int) -> Text {
 fn write_field<F: Canonical>(edit writer: fields.Writer, name: Str, index: Int, value: F) {
   claim writer.fields == old writer.fields + [field_of(name, index, value)]
   claim every other: F {
-    if other == value { field_of(name, index, other) == field_of(name, index, value) }
+    if value == other {
+      writer.fields == old writer.fields + [field_of(name, index, other)]
+    }
   }
 
   writer.add(label(name, index), value.to_form())

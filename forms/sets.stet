@@ -7,7 +7,7 @@ Set<K: Canonical + Key + Copy> is Canonical {
 
   fn to_form(self) -> List<u8> {
     prove every other: Set<K> {
-      if other == self { other.form() == @form() }
+      if self == other { other.form() == @form() }
     } by {
       same_members_permute(other.keys(), @keys())
       permutation_map(other.keys(), @keys(), key => key.form())
