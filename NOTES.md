@@ -20,3 +20,15 @@
 6. No place on the ballot favors any candidate.
 7. A published draw can always be checked again: the encoding, the seed and the generator are the
    ones that README.md describes, and never change.
+
+## Other rules
+- A type's name isn't encoded, nor an integer's width or a Decimal's number of places. Renaming a
+  field or a case does change the draw.
+- A field that has its default value is encoded like any other, and `decode` doesn't fill one in.
+- Text is taken byte for byte, with no trimming or Unicode normalization. `describe` follows text
+  that isn't ASCII with its exact spelling, so that look-alikes can be told apart.
+- A list of no candidates draws an empty order.
+- `describe` lists a record's fields alphabetically, and a set or a map in its encoded order. It and
+  `differences` refuse bytes that aren't canonical, and say where.
+- Nothing limits size or depth. Decoding a type that contains itself recurses as deep as the bytes
+  nest, so bytes that nest deeper than the stack allows make it panic.

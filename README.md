@@ -99,3 +99,21 @@ def draw(encoding, candidates):
 ```
 
 With 35 candidates or more there are more orders than seeds, so not every order can come up.
+
+## What's proved, and what's tested
+The prover works on one type at a time. proved.stet has these proved for every value of some sample
+records, which hold texts, numbers, dates, lists, sets, maps, variants and each other:
+- Two configurations have the same bytes if they're equal, and only then.
+- Decoding an encoding gives back the configuration.
+- The order has exactly the listed candidates, with none lost or repeated.
+- Equal configurations get the same seed and the same order.
+- A record that has the same fields in another order has the same bytes.
+
+To have them proved for your own record, claim them of it in your program, as in
+`claim ballot.decode<Contest>(ballot.encode(contest)) == contest`. Do that if it holds a type that
+has its own test for `==`, since the encoding goes by that type's fields.
+
+**Checked on every call:** `decode` encodes what it has read, and refuses bytes that differ.
+
+**Only tested:** that the bytes, the seed and the generator are the ones described above, that no
+place favors a candidate, and all of `describe` and `differences`.

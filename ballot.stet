@@ -58,7 +58,7 @@ pub fn draw<T: Configuration>(configuration: T) -> Draw<T.Candidate> {
   // No candidate is lost, repeated or added.
   claim is_permutation(result.order, configuration.candidates())
 
-  // The order comes from the configuration's bytes, and from nothing else.
+  // The seed comes from the configuration's bytes, and the order from that seed and the list.
   claim result.encoding == configuration.form(), result.seed == seed_of(result.encoding)
   claim identical(result.order, generator.shuffled(configuration.candidates(), result.seed))
 
