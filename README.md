@@ -101,10 +101,12 @@ def draw(encoding, candidates):
 With 35 candidates or more there are more orders than seeds, so not every order can come up.
 
 ## What's proved, and what's tested
-The prover works on one type at a time. proved.stet has these proved for every value of some sample
-records, which hold texts, numbers, dates, lists, sets, maps, variants and each other:
+The prover works on one type at a time, so proved.stet has sample records. These are proved for every
+value of five of them, which between them hold texts, numbers, dates, collections and variants:
 - Two configurations have the same bytes if they're equal, and only then.
 - Decoding an encoding gives back the configuration.
+
+These are each proved for every value of one sample:
 - The order has exactly the listed candidates, with none lost or repeated.
 - Equal configurations get the same seed and the same order.
 - A record that has the same fields in another order has the same bytes.
