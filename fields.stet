@@ -88,8 +88,6 @@ pub proof fn finds_each(fields: [Field]) {
   unordered.unbags(kinds.record, entries_of(fields))
   prove every field in fields {
     unpacked(kinds.entry, entry_bytes(field.name, field.value)) == [field.name, field.value]
-  } by {
-    frames.unpacks(kinds.entry, [field.name, field.value])
   }
 
   if unpacked(kinds.record, record_bytes(fields)) is some(entries) {
@@ -104,7 +102,6 @@ pub proof fn finds_each(fields: [Field]) {
 pub proof fn order_is_ignored(a: [Field], b: [Field]) {
   claim if is_permutation(a, b) { record_bytes(a) == record_bytes(b) }
 
-  permutation_map(a, b, field => entry_bytes(field.name, field.value))
   unordered.order_is_ignored(kinds.record, entries_of(a), entries_of(b))
 }
 

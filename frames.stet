@@ -14,9 +14,7 @@ pub fn pack(kind: u8, items: [List<u8>]) -> List<u8> {
   claim result == packed(kind, items)
 
   var bytes: List<u8> = [kind]
-  for done, item in items {
-    invariant bytes == packed(kind, items[..done])
-
+  for item in items {
     bytes.put_be64(u64(item.size))
     bytes.extend(item)
   }
@@ -58,10 +56,7 @@ pub proof fn unpacks(kind: u8, items: [[u8]]) {
 pub proof fn holds_smaller_items(kind: u8, items: [[u8]]) {
   claim every item in items { item.size < packed(kind, items).size }
 
-  if items.size > 0 {
-    holds_smaller_items(kind, items[1..])
-    prove framed(items) == big_endian_bytes(items[0].size, 8) + items[0] + framed(items[1..])
-  }
+  if items.size > 0 { holds_smaller_items(kind, items[1..]) }
 }
 
 spec fn framed(items: [[u8]]) -> [u8] {

@@ -33,7 +33,6 @@ pub proof fn unbags(kind: u8, items: [[u8]]) {
 
   claim every item in items { item.size < bagged(kind, items).size }
 
-  frames.unpacks(kind, in_order(items))
   frames.holds_smaller_items(kind, in_order(items))
 }
 

@@ -11,8 +11,6 @@ List<T: Canonical> is Canonical {
       if bytes == frames.packed(kinds.list, forms_of(list)) {
         frames.unpacked(kinds.list, bytes) == forms_of(list)
       }
-    } by {
-      frames.unpacks(kinds.list, forms_of(list))
     }
 
     read_each<T>(try frames.unpack(kinds.list, bytes))
@@ -28,14 +26,7 @@ fn write_each<T: Canonical>(items: [T]) -> List<List<u8>> {
   }
 
   var forms = List<List<u8>>()
-  for done, item in items {
-    invariant forms == forms_of(items[..done])
-    invariant every others: List<T> {
-      if items == others { forms == forms_of(others[..done]) }
-    }
-
-    forms.push(item.to_form())
-  }
+  for item in items { forms.push(item.to_form()) }
 
   forms
 }

@@ -23,8 +23,6 @@ Map<K: Canonical + Key + Copy, V: Canonical + Copy> is Canonical {
         frames.unpacked(kinds.map, bytes) is some(entries)
           and is_permutation(entries, entry_forms(map, map.keys()))
       }
-    } by {
-      unordered.unbags(kinds.map, entry_forms(map, map.keys()))
     }
 
     read_map<K, V>(try frames.unpack(kinds.map, bytes))
@@ -126,6 +124,5 @@ proof fn key_order_is_ignored<K: Canonical + Key + Copy, V: Canonical>(map: Map<
   claim unordered.bagged(kinds.map, entry_forms(map, map.keys()))
     == unordered.bagged(kinds.map, entry_forms(map, keys))
 
-  permutation_map(map.keys(), keys, key => entry_form(map, key))
   unordered.order_is_ignored(kinds.map, entry_forms(map, map.keys()), entry_forms(map, keys))
 }

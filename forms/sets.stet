@@ -10,7 +10,6 @@ Set<K: Canonical + Key + Copy> is Canonical {
       if self == other { other.form() == @form() }
     } by {
       same_members_permute(other.keys(), @keys())
-      permutation_map(other.keys(), @keys(), key => key.form())
       unordered.order_is_ignored(kinds.set, forms_of(other.keys()), forms_of(@keys()))
     }
 
@@ -23,8 +22,6 @@ Set<K: Canonical + Key + Copy> is Canonical {
         frames.unpacked(kinds.set, bytes) is some(forms)
           and is_permutation(forms, forms_of(set.keys()))
       }
-    } by {
-      unordered.unbags(kinds.set, forms_of(set.keys()))
     }
 
     read_set<K>(try frames.unpack(kinds.set, bytes))

@@ -83,7 +83,5 @@ proof fn has_values_in_own_form<V: variant of Canonical>(variant: V) {
       and has_values_in(variant, values)
   }
 
-  frames.unpacks(kinds.case, [case_name(variant), values])
-  frames.holds_smaller_items(kinds.case, [case_name(variant), values])
   fields.finds_each(values_of(variant))
 }
