@@ -1,0 +1,70 @@
+#!/bin/sh
+# Builds small programs that misuse the package, and expects each to be stopped for the right
+# reason. Each kind of check also has a program that passes, so none can fail for a stray cause.
+
+set -eu
+mkdir -p tmp
+folder=$(mktemp -d tmp/refused-XXXXXX)
+trap 'rm -rf "$folder"' EXIT
+
+# Writes a program whose Contest has a field of the type $1, and any other declarations in $2.
+contest_with() {
+  cat > "$folder/main.stet" <<END
+import ballot { Configuration }
+
+data Contest { names: List<Text>, extra: List<$1> }
+
+Contest is Configuration {
+  fn candidates(self) -> [Text] { @names }
+}
+
+${2:-}
+
+fn main() { Console.print("{ballot.draw(Contest { names: ["A"], extra: [] }).order}") }
+END
+}
+
+build() { stet build "$folder/main.stet" --dev -o "$folder/main"; }
+
+give_up() {
+  echo "$1"
+  cat "$folder/main.stet" "$folder/said"
+  exit 1
+}
+
+passes() { "$1" > "$folder/said" 2>&1 || give_up "This should $1:"; }
+
+is_refused() {
+  if "$1" > "$folder/said" 2>&1; then give_up "This shouldn't $1:"; fi
+  grep -qF -- "$2" "$folder/said" || give_up "This should be refused with \"$2\":"
+}
+
+contest_with Int
+passes build
+
+# Types that have no canonical form.
+for type in F64 F32 i128 '[Int; 2]' 'F64?' '(Int, F64)' 'Map<Text, F64>' 'Set<i128>'; do
+  contest_with "$type"
+  is_refused build "It has no canonical form."
+done
+
+contest_with Weight 'type Weight = even | by_share(F64)'
+is_refused build "It has no canonical form."
+
+contest_with Share 'type Share = distinct F64'
+is_refused build "It has no canonical form."
+
+# Borrows.
+for type in Str '[Int]' 'read Text'; do
+  contest_with "$type"
+  is_refused build "contains a borrow"
+done
+
+# A record with private fields, which can't leave one out.
+contest_with Memo 'type Memo { text: Text, draft: Text = "" }
+Memo is ballot.Canonical { may read, build }'
+passes build
+
+contest_with Memo 'type Memo { text: Text, draft: Text = "" }
+Memo is ballot.Canonical { may read, build; skip draft }'
+is_refused build "Memo can't skip draft: every field has to be encoded."
