@@ -47,7 +47,8 @@ first, and leave one field, such as `lottery` above, for a public random number 
 Text, Char, Bool, integers of up to 64 bits, Decimals, Moments, Durations, lists, sets, maps,
 optionals, tuples, variants, refined and distinct types, and other records, such as `time.Date`.
 A record with private fields needs the line `Contest is ballot.Canonical { may read, build }`.
-A float, an i128, an array, a borrow or a skipped field stops the build.
+A float, an i128, an array, a borrow or a skipped field stops the build. So does a record that has
+its own `equals`, such as a title that ignores case: store one spelling of it instead.
 
 ## Checking a draw without this package
 **The encoding.** A value is one ASCII letter and then a body. A *frame* is a count of bytes, as a
@@ -112,8 +113,7 @@ These are each proved for every value of one sample:
 - A record that has the same fields in another order has the same bytes.
 
 To have them proved for your own record, claim them of it in your program, as in
-`claim ballot.decode<Contest>(ballot.encode(contest)) == contest`. Do that if it holds a type that
-has its own test for `==`, since the encoding goes by that type's fields.
+`claim ballot.decode<Contest>(ballot.encode(contest)) == contest`.
 
 **Checked on every call:** `decode` encodes what it has read, and refuses bytes that differ.
 

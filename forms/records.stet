@@ -8,6 +8,7 @@ every record of Canonical is Canonical {
 
   fn to_form(self) -> List<u8> {
     _ = skips_nothing<Self>
+    _ = is_compared_by_fields<Self>
     var writer = fields.Writer.new()
     for part in Self {
       write_field(edit writer, part.name, part.index, self[part])
@@ -67,6 +68,21 @@ fn refuse_skipped(record: Str, skipped: [Str]) -> Bool {
   if skipped.first() is some(field) {
     fail type_parts.Refused {
       message: "{record} can't skip {field}: every field has to be encoded.",
+    }
+  }
+
+  true
+}
+
+// Stops the build of a record that has its own test for `==`. The encoding goes by its fields, so
+// equal records could have different bytes. A line for Equal that gives no `equals` doesn't count.
+const is_compared_by_fields<R: record of Canonical>: Bool =
+  refuse_own_equals(R.facts.name, R.facts.has_line<Equal>())
+
+fn refuse_own_equals(record: Str, has_own_equals: Bool) -> Bool {
+  if has_own_equals {
+    fail type_parts.Refused {
+      message: "{record} can't have its own `equals`: equal values could draw different orders. Store one spelling of each value instead.",
     }
   }
 

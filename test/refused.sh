@@ -68,3 +68,21 @@ passes build
 contest_with Memo 'type Memo { text: Text, draft: Text = "" }
 Memo is ballot.Canonical { may read, build; skip draft }'
 is_refused build "Memo can't skip draft: every field has to be encoded."
+
+# A title that ignores case would make "Mayor" and "MAYOR" equal, with different bytes.
+title='type Title { text: Text }
+Title is ballot.Canonical { may read, build }'
+
+for line in Equal Ordered; do
+  contest_with Title "$title
+Title is $line"
+  passes build
+done
+
+for type in Title 'Title?' '(Int, Title)' 'Map<Text, Title>' 'Box<Title>'; do
+  contest_with "$type" "$title
+Title is Equal {
+  fn equals(self, other: Self) -> Bool { @text.lower_ascii() == other.text.lower_ascii() }
+}"
+  is_refused build "Title can't have its own \`equals\`"
+done
