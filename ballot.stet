@@ -25,7 +25,7 @@ import ./unordered
 
 // A record that a ballot's order can be drawn from. Its line says which field lists the candidates.
 pub trait Configuration: Canonical {
-  type Candidate: Copy + Owned
+  type Candidate: Canonical + Copy
 
   // This is a borrow, so that the list can't come from outside the record that seeds the draw.
   candidates(self) -> [Self.Candidate] uses nothing
@@ -61,6 +61,17 @@ pub fn draw<T: Configuration>(configuration: T) -> Draw<T.Candidate> {
   // The seed comes from the configuration's bytes, and the order from that seed and the list.
   claim result.encoding == configuration.form(), result.seed == seed_of(result.encoding)
   claim identical(result.order, generator.shuffled(configuration.candidates(), result.seed))
+
+  // An equal configuration has the same bytes, and its candidates would be drawn in the same order.
+  claim every other: T {
+    if configuration == other {
+      result.encoding == other.form()
+        and other.candidates().size == result.order.size
+        and every place, position in generator.positions(result.order.size, result.seed) {
+          result.order[place] == other.candidates()[position]
+        }
+    }
+  }
 
   encoding = encode(configuration)
   seed = seed_of(encoding)

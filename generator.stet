@@ -14,8 +14,21 @@ type Generator { state: U128 }
 pub fn shuffled<T: Copy>(items: [T], seed: U128) -> List<T> {
   claim is_permutation(result, items)
 
-  var order = copy items, generator = Generator { state: seed }
-  for last in reverse 1..items.size { order.swap(last, generator.below(last + 1)) }
+  // Where an item goes depends only on where it was listed, and not on what it is.
+  claim identical(result, positions(items.size, seed).map(position => items[position]))
+
+  drawn = positions(items.size, seed)
+  proof permutation_map(drawn, range_list(0, items.size), position => items[position])
+  drawn.map(position => items[position])
+}
+
+// Returns the numbers from 0 to `count - 1` in the order that this seed draws.
+pub fn positions(count: Size, seed: U128) -> List<Int> {
+  claim is_permutation(result, range_list(0, count))
+  claim every position in result { 0 <= position < count }
+
+  var order = List.filled_by(count, position => position), generator = Generator { state: seed }
+  for last in reverse 1..count { order.swap(last, generator.below(last + 1)) }
 
   order
 }

@@ -24,6 +24,11 @@ test "no item is lost or repeated" (items: List<u8>, seed: U128) {
   expect shuffled(items, seed).sorted() == items.sorted()
 }
 
+test "an item's place depends only on where it was listed" (items: List<Text>, seed: U128) {
+  numbers = shuffled(List.filled_by(items.size, number => number), seed)
+  expect shuffled(items, seed) == numbers.map(number => items[number])
+}
+
 // 2^64 leaves 6 over when it's divided by 10, and nothing when it's divided by 8.
 test choice {
   5, 10                     => none

@@ -36,6 +36,22 @@ pub fn equal_slates_draw_alike(a: Slate, b: Slate) -> Bool {
   a != b or draw(a) == draw(b)
 }
 
+// Equal entrants needn't be identical, since their sets may have been filled in different orders.
+pub data Entrant { name: Text, parties: Set<Text> }
+pub data Primary { office: Text, entrants: Map<Text, List<Entrant>> }
+
+pub Primary is Configuration {
+  fn candidates(self) -> [Entrant] {
+    if @entrants.get(@office) is some(listed) { listed } else { [] }
+  }
+}
+
+pub fn equal_primaries_draw_alike(a: Primary, b: Primary) -> Bool {
+  claim result
+
+  a != b or draw(a) == draw(b)
+}
+
 pub fn no_candidate_is_lost(slate: Slate) -> List<Candidate> {
   claim is_permutation(result, slate.candidates)
 
