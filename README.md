@@ -50,6 +50,18 @@ A record with private fields needs the line `Contest is ballot.Canonical { may r
 A float, an i128, an array, a borrow or a skipped field stops the build. So does a record that has
 its own `equals`, such as a title that ignores case: store one spelling of it instead.
 
+`candidates` has to give equal records equal lists. So it may look a list up in a map by its key, but
+can't take a map's first. `draw` panics unless the record that it reads back from the bytes has the
+same list. To have `stet prove` and each release rule that out beforehand, put this in your program:
+
+```stet
+pub fn equal_contests_draw_alike(a: Contest, b: Contest) -> Bool {
+  claim result
+
+  a != b or ballot.draw(a) == ballot.draw(b)
+}
+```
+
 ## Checking a draw without this package
 **The encoding.** A value is one ASCII letter and then a body. A *frame* is a count of bytes, as a
 big-endian 64-bit number, and then those bytes. *Sorted* means in ascending order of the items'

@@ -27,7 +27,8 @@ import ./unordered
 pub trait Configuration: Canonical {
   type Candidate: Canonical + Copy
 
-  // This is a borrow, so that the list can't come from outside the record that seeds the draw.
+  // This has to give equal records equal lists, so it can't depend on the order in which a map or a
+  // set was filled. `draw` panics if it finds that it does.
   candidates(self) -> [Self.Candidate] uses nothing
 }
 
@@ -74,8 +75,24 @@ pub fn draw<T: Configuration>(configuration: T) -> Draw<T.Candidate> {
   }
 
   encoding = encode(configuration)
+  if not is_repeatable(configuration, encoding) {
+    panic(
+      "an equal record lists other candidates: `candidates` can't depend on a map's or a set's order"
+    )
+  }
+
   seed = seed_of(encoding)
   Draw { encoding, seed, order: generator.shuffled(configuration.candidates(), seed) }
+}
+
+// Returns whether an observer who decodes a configuration's bytes gets the same list of candidates.
+// If every draw passes this, then equal configurations never get different orders.
+fn is_repeatable<T: Configuration>(configuration: T, encoding: [u8]) -> Bool {
+  if holds_map_or_set<T> {
+    T.from_form(encoding) is some(decoded) and decoded.candidates() == configuration.candidates()
+  } else {
+    true
+  }
 }
 
 // Returns the first 16 bytes of an encoding's SHA-256 digest, as a big-endian number.

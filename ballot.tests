@@ -230,3 +230,66 @@ test "a map can't have two values for a key" {
   entries = [false, true].map(value => frames.pack('e', [encode(1), encode(value)]))
   expect decode<Map<Int, Bool>>(frames.pack('m', entries)) fails :not_canonical
 }
+
+// Each of these lists its candidates by the order in which it was filled, which is a mistake.
+data FirstList { lists: Map<Text, List<Text>> }
+data FirstWard { wards: Box<(Int, List<Set<Text>?>)>, north: List<Text>, south: List<Text> }
+
+FirstList is Configuration {
+  fn candidates(self) -> [Text] {
+    for _, list in @lists { return list }
+    []
+  }
+}
+
+FirstWard is Configuration {
+  fn candidates(self) -> [Text] {
+    if @wards.1[0] is some(set) and set.keys()[0] == "north" { @north } else { @south }
+  }
+}
+
+fn first_list(keys: [Str]) -> FirstList {
+  FirstList { lists: Map.of(keys, key => (Text(key), [Text("{key}1"), "{key}2"].list())) }
+}
+
+fn first_ward(wards: List<Text>) -> FirstWard {
+  FirstWard { wards: Box.of((0, [some(Set.of(wards))].list())), north: ["A"], south: ["B"] }
+}
+
+test "equal records can't draw different lists from a map" {
+  expect first_list(["x", "y"]) == first_list(["y", "x"])
+  expect draw(first_list(["x", "y"])).order.sorted() == ["x1", "x2"]
+  expect not is_repeatable(first_list(["y", "x"]), encode(first_list(["y", "x"])))
+}
+
+test "nor can they choose a list by the order of a set, however deep it lies" {
+  expect first_ward(["north", "south"]) == first_ward(["south", "north"])
+  expect draw(first_ward(["north", "south"])).order == ["A"]
+  expect not is_repeatable(first_ward(["south", "north"]), encode(first_ward(["south", "north"])))
+}
+
+data ByOffice { office: Text, lists: Map<Text, List<Text>> }
+
+ByOffice is Configuration {
+  fn candidates(self) -> [Text] {
+    if @lists.get(@office) is some(list) { list } else { [] }
+  }
+}
+
+test "a list that's found by its key is drawn, however the map was filled" {
+  office: Text = each("x", "y", "z")
+  a = ByOffice { office, lists: first_list(["x", "y"]).lists }
+  b = ByOffice { office, lists: first_list(["y", "x"]).lists }
+  expect draw(a) == draw(b)
+  expect draw(a).order.sorted() == a.candidates()
+}
+
+type Wards = distinct Set<Int>
+type Plan = fixed | in_turn(List<Plan>) | by_ward(Wards)
+type Hidden { plan: Frozen<Plan> }
+Hidden is Canonical { may read, build }
+
+test "a map or a set is found inside any kind of type" {
+  expect holds_map_or_set<Wards> and holds_map_or_set<Plan> and holds_map_or_set<Hidden>
+  expect not holds_map_or_set<Rules>
+}

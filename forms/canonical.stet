@@ -23,3 +23,12 @@ pub trait Canonical: Equal + Owned reads, builds {
 
   else "It has no canonical form. A configuration can hold texts, integers, Decimals, lists, sets, maps, variants and records."
 }
+
+// A type whose values remember the order that they were filled in, though `==` ignores it. Equal
+// values that hold none of these are the same in every way.
+trait Unordered {}
+
+Map<K, V> is Unordered
+Set<K> is Unordered
+
+const holds_map_or_set<T: Canonical>: Bool = T.facts.leads_to<Unordered>()

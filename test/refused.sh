@@ -24,7 +24,34 @@ fn main() { Console.print("{ballot.draw(Contest { names: ["A"], extra: [] }).ord
 END
 }
 
+# Writes a program whose `candidates` has the body $1, with any other declarations in $2. Its map is
+# filled in another order than the one that it's encoded in.
+contest_listing() {
+  cat > "$folder/main.stet" <<END
+import ballot { Configuration }
+
+data Contest { lists: Map<Text, List<Text>> }
+
+Contest is Configuration {
+  fn candidates(self) -> [Text] {
+    $1
+  }
+}
+
+${2:-}
+
+fn main() {
+  var contest = Contest { lists: Map() }
+  contest.lists.put("y", ["C", "D"])
+  contest.lists.put("x", ["A", "B"])
+  Console.print("{ballot.draw(contest).order}")
+}
+END
+}
+
 build() { stet build "$folder/main.stet" --dev -o "$folder/main"; }
+run() { build && "$folder/main"; }
+prove() { stet prove "$folder/main.stet"; }
 
 give_up() {
   echo "$1"
@@ -86,3 +113,27 @@ Title is Equal {
 }"
   is_refused build "Title can't have its own \`equals\`"
 done
+
+# Equal maps can have different first lists.
+by_key='if @lists.get("x") is some(list) { list } else { [] }'
+by_order='for _, list in @lists { return list }
+    []'
+
+contest_listing "$by_key"
+passes run
+
+contest_listing "$by_order"
+is_refused run "an equal record lists other candidates"
+
+# With the claim that README.md suggests, the prover finds that before any draw.
+law='pub fn equal_contests_draw_alike(a: Contest, b: Contest) -> Bool {
+  claim result
+
+  a != b or ballot.draw(a) == ballot.draw(b)
+}'
+
+contest_listing "$by_key" "$law"
+passes prove
+
+contest_listing "$by_order" "$law"
+is_refused prove "other.candidates()"
