@@ -50,7 +50,10 @@ A record with private fields needs the line `Contest is ballot.Canonical { may r
 A float, an i128, an array, a borrow or a skipped field stops the build. So does a record that has
 its own `equals`, such as a title that ignores case: store one spelling of it instead.
 
-`candidates` has to give equal records equal lists. So it may look a list up in a map by its key, but
+`candidates` has to return a list that's in the record, or a slice of one. `draw` panics unless it
+finds those candidates in the encoding, in that order.
+
+It also has to give equal records equal lists. So it may look a list up in a map by its key, but
 can't take a map's first. `draw` panics unless the record that it reads back from the bytes has the
 same list. To have `stet prove` and each release rule that out beforehand, put this in your program:
 

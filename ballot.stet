@@ -27,8 +27,8 @@ import ./unordered
 pub trait Configuration: Canonical {
   type Candidate: Canonical + Copy
 
-  // This has to give equal records equal lists, so it can't depend on the order in which a map or a
-  // set was filled. `draw` panics if it finds that it does.
+  // This has to be a list in the record, or a slice of one. It also has to give equal records equal
+  // lists, so it can't depend on the order in which a map or a set was filled. `draw` checks both.
   candidates(self) -> [Self.Candidate] uses nothing
 }
 
@@ -54,7 +54,8 @@ Difference is Shown {
   }
 }
 
-// Draws the order of a configuration's candidates.
+// Draws the order of a configuration's candidates. It panics if `candidates` breaks its rules,
+// since an observer couldn't repeat that draw.
 pub fn draw<T: Configuration>(configuration: T) -> Draw<T.Candidate> {
   // No candidate is lost, repeated or added.
   claim is_permutation(result.order, configuration.candidates())
@@ -62,6 +63,11 @@ pub fn draw<T: Configuration>(configuration: T) -> Draw<T.Candidate> {
   // The seed comes from the configuration's bytes, and the order from that seed and the list.
   claim result.encoding == configuration.form(), result.seed == seed_of(result.encoding)
   claim identical(result.order, generator.shuffled(configuration.candidates(), result.seed))
+
+  // The list is in those bytes, so it can't be changed once the seed is known.
+  claim result.encoding.contains(
+    frames.packed(kinds.list, forms_of(configuration.candidates()))[1..]
+  )
 
   // An equal configuration has the same bytes, and its candidates would be drawn in the same order.
   claim every other: T {
@@ -75,6 +81,12 @@ pub fn draw<T: Configuration>(configuration: T) -> Draw<T.Candidate> {
   }
 
   encoding = encode(configuration)
+  if not has_items(encoding, configuration.candidates()) {
+    panic(
+      "the candidates aren't in the encoding: `candidates` has to return a list that's in the record"
+    )
+  }
+
   if not is_repeatable(configuration, encoding) {
     panic(
       "an equal record lists other candidates: `candidates` can't depend on a map's or a set's order"
@@ -83,6 +95,12 @@ pub fn draw<T: Configuration>(configuration: T) -> Draw<T.Candidate> {
 
   seed = seed_of(encoding)
   Draw { encoding, seed, order: generator.shuffled(configuration.candidates(), seed) }
+}
+
+// Returns whether an encoding has these items, one after another. A borrow can be of a constant, so
+// its type doesn't show that it's from the record.
+fn has_items<T: Canonical>(encoding: [u8], items: [T]) -> Bool {
+  encoding.contains(frames.pack(kinds.list, write_each(items))[1..])
 }
 
 // Returns whether an observer who decodes a configuration's bytes gets the same list of candidates.

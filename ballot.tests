@@ -293,3 +293,28 @@ test "a map or a set is found inside any kind of type" {
   expect holds_map_or_set<Wards> and holds_map_or_set<Plan> and holds_map_or_set<Hidden>
   expect not holds_map_or_set<Rules>
 }
+
+test "candidates have to be in the encoding, whole and in their order" {
+  encoding = encode(Slate { names: ["Ada", "Ben", "Cleo"], rounds: [] })
+  expect has_items<Text>(encoding, ["Ada", "Ben", "Cleo"])
+  expect not has_items<Text>(encoding, ["Ada", "Ben", "Cleo", "Dana"])
+  expect not has_items<Text>(encoding, ["Ben", "Ada", "Cleo"])
+  expect not has_items<Text>(encoding, ["Ada", "Cleo"])
+  expect not has_items<Text>(encoding, ["Ada", "Ada"])
+  expect not has_items<Text>(encoding, ["Ada", "Be"])
+  expect not has_items<Text>(encoding, ["Dana"])
+}
+
+data Entrant { name: Text, parties: Set<Text> }
+data Shortlist { withdrawn: u8, qualified: u8, entrants: Box<List<Entrant>>? }
+
+Shortlist is Configuration {
+  fn candidates(self) -> [Entrant] {
+    entrants = @entrants else return []
+    entrants[min(Int(@withdrawn), entrants.size)..].first_items(@qualified)
+  }
+}
+
+test "any slice of a list in the record can be drawn" (shortlist: Shortlist) {
+  expect draw(shortlist).order.size == shortlist.candidates().size
+}

@@ -137,3 +137,10 @@ passes prove
 
 contest_listing "$by_order" "$law"
 is_refused prove "other.candidates()"
+
+# A list from outside the record could be rearranged without changing the seed.
+contest_listing favored 'const favored: List<Text> = ["E", "F"]'
+is_refused run "the candidates aren't in the encoding"
+
+contest_listing favored 'const favored: List<Text> = ["B", "A"]'
+is_refused run "the candidates aren't in the encoding"
