@@ -13,7 +13,13 @@ pub spec fn unpacked(kind: u8, bytes: [u8]) -> [[u8]]? {
 pub fn pack(kind: u8, items: [List<u8>]) -> List<u8> {
   claim result == packed(kind, items)
 
-  var bytes: List<u8> = [kind]
+  // This is only a hint, which saves growing the list.
+  var room = 1
+  for item in items { room = room.saturating_add(8 + item.size) }
+
+  var bytes = List<u8>()
+  bytes.reserve(room)
+  bytes.push(kind)
   for item in items {
     bytes.put_be64(u64(item.size))
     bytes.extend(item)
