@@ -4,6 +4,7 @@
 
 import ./frames
 import ./kinds
+import ./spelling { name_text, scalar_text }
 
 // The bytes at this path aren't in the canonical form. The path of the whole encoding is empty.
 pub data Malformed { path: Text }
@@ -115,51 +116,4 @@ fn unpack_entries(kind: u8, bytes: [u8]) -> List<([u8], [u8])>? {
 fn unpack_in_order(kind: u8, bytes: [u8]) -> List<[u8]>? {
   items = try frames.unpack(kind, bytes)
   if every i in 1..items.size { items[i - 1].less(items[i]) } { items } else { none }
-}
-
-fn scalar_text(bytes: [u8]) -> Text? {
-  kind = try bytes.first()
-  body = try bytes[1..].utf8()
-  match kind {
-    kinds.boolean if body == "0" => "false"
-    kinds.boolean if body == "1" => "true"
-    kinds.integer if is_canonical_integer(body) => body
-    kinds.text => shown_text(body)
-    else => none
-  }
-}
-
-fn is_canonical_integer(text: Str) -> Bool {
-  digits = text.trim_prefix("-").bytes
-  text == "0" or (digits.first() is some('1'..='9') and digits.all(byte => byte.is_digit()))
-}
-
-// A name that no source could declare is quoted, so that it can't pass for a path.
-fn name_text(bytes: [u8]) -> Text? {
-  name = try bytes.utf8()
-  is_plain = bytes.all(byte => byte.is_letter() or byte.is_digit() or byte == '_')
-  if is_plain and not name.is_empty() { name } else { shown_text(name) }
-}
-
-// Texts beyond ASCII can look alike and still differ, as the two ways to write "é" do. So such a
-// text is followed by its exact spelling.
-fn shown_text(text: Str) -> Text {
-  natural = quoted(text, char => char.is_unsafe_to_print())
-  exact = quoted(text, char => char is not ' '..='~')
-  if natural == exact { exact } else { "{natural} ({exact})" }
-}
-
-fn quoted(text: Str, needs_escape: fn(Char) -> Bool) -> Text {
-  var out = "\""
-  for char in text.chars {
-    if char is '"' | '\\' {
-      out.add("\\{char}")
-    } else if needs_escape(char) {
-      out.add("\\u\{{Int(char).hex(1)}}")
-    } else {
-      out.push_char(char)
-    }
-  }
-
-  out + "\""
 }

@@ -52,14 +52,6 @@ test "every configuration can be described" (contest: Contest) {
   expect describe(encode(contest)) succeeds
 }
 
-test shown_text {
-  `Al "Bud" \ Jr`  => `"Al \"Bud\" \\ Jr"`
-  "a\nb\tc"        => `"a\u{a}b\u{9}c"`
-  "Zo\u{eb}"       => "\"Zo\u{eb}\" (\"Zo\\u\{eb}\")"
-  "Zoe\u{308}"     => "\"Zoe\u{308}\" (\"Zoe\\u\{308}\")"
-  "\u{202e}backed" => `"\u{202e}backed"`
-}
-
 fn record(fields: [(Str, Str)]) -> List<u8> {
   frames.pack('r', fields.map(((name, value)) => frames.pack('e', [
     copy name.bytes,
