@@ -2,6 +2,7 @@
 // No two names have the same spelling, and nor do any two values.
 
 import ./kinds
+import ./words { after, is_whole }
 
 // The spelling of a Bool, an integer or a text, or none if these bytes aren't one's encoding.
 pub spec fn scalar_spelling(bytes: [u8]) -> [u8]? {
@@ -218,5 +219,74 @@ proof fn reads_escape(point: Int, rest: [u8]) {
     end = 3 + hex_digits(point).size
     prove text[3..end] == hex_digits(point)
     prove text.find_where(byte => byte == '}') == end
+  }
+}
+
+// A value is one word, whose first byte shows that it isn't a collection or a case.
+pub proof fn scalar_is_word(bytes: [u8]) {
+  claim if scalar_spelling(bytes) is some(text) {
+    is_whole(:word, text) and text.size > 0 and text[0] is 't' | 'f' | '-' | '0'..='9' | '"'
+  }
+
+  unfold scalar_spelling(bytes)
+  if scalar_spelling(bytes) is some(text) {
+    if bytes[0] == kinds.text {
+      text_is_word(bytes[1..])
+    } else {
+      words.stays(:word, :outside, text)
+    }
+  }
+}
+
+pub proof fn name_is_word(name: [u8]) {
+  claim is_whole(:word, name_spelling(name))
+  claim name_spelling(name).size > 0, name_spelling(name)[0] != '['
+
+  unfold name_spelling(name)
+  if is_identifier(name) { words.stays(:word, :outside, name) } else { text_is_word(name) }
+}
+
+proof fn text_is_word(text: [u8]) {
+  claim is_whole(:word, text_spelling(text))
+
+  natural = in_quotes(text, false)
+  exact = in_quotes(text, true)
+  quotes_close(text, false)
+  quotes_close(text, true)
+  words.stays(:word, :outside, " (")
+  words.stays(:word, :outside, ")")
+  words.joins(:word, :outside, natural, " (")
+  words.joins(:word, :outside, natural + " (", exact)
+  words.joins(:word, :outside, natural + " (" + exact, ")")
+}
+
+proof fn quotes_close(text: [u8], is_exact: Bool) {
+  claim is_whole(:word, in_quotes(text, is_exact))
+
+  inside = escaped(utf8_chars(text), is_exact)
+  escaped_stays_in_quotes(utf8_chars(text), is_exact)
+  words.joins(:word, :outside, ['"'], inside)
+  words.joins(:word, :outside, ['"'] + inside, ['"'])
+}
+
+proof fn escaped_stays_in_quotes(points: [Int], is_exact: Bool) {
+  claim after(:word, :in_quotes, escaped(points, is_exact)) is :in_quotes
+
+  if points.size == 0 { return }
+  escape_stays_in_quotes(points[0], is_exact)
+  escaped_stays_in_quotes(points[1..], is_exact)
+  words.joins(:word, :in_quotes, escape(points[0], is_exact), escaped(points[1..], is_exact))
+}
+
+proof fn escape_stays_in_quotes(point: Int, is_exact: Bool) {
+  claim after(:word, :in_quotes, escape(point, is_exact)) is :in_quotes
+
+  text = escape(point, is_exact)
+  unfold escape(point, is_exact)
+  if point != '"' and point != '\\' and is_shown(point, is_exact) {
+    words.stays(:word, :in_quotes, text)
+  } else {
+    words.stays(:word, :in_quotes, text[2..])
+    unfold after(:word, :in_quotes, text) 3
   }
 }
