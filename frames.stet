@@ -58,6 +58,13 @@ pub proof fn unpacks(kind: u8, items: [[u8]]) {
   unframes(items)
 }
 
+// Packing undoes unpacking too, so no other bytes have the same items.
+pub proof fn repacks(kind: u8, bytes: [u8]) {
+  claim if unpacked(kind, bytes) is some(items) { packed(kind, items) == bytes }
+
+  if bytes.size > 0 { reframes(bytes[1..]) }
+}
+
 // No item is larger than the value that holds it.
 pub proof fn holds_smaller_items(kind: u8, items: [[u8]]) {
   claim every item in items { item.size < packed(kind, items).size }
@@ -83,5 +90,16 @@ proof fn unframes(items: [[u8]]) {
   if items.size > 0 {
     unframes(items[1..])
     prove framed(items) == big_endian_bytes(items[0].size, 8) + items[0] + framed(items[1..])
+  }
+}
+
+proof fn reframes(bytes: [u8]) {
+  claim if unframed(bytes) is some(items) { framed(items) == bytes }
+
+  if bytes.size > 0 and unframed(bytes) is some(items) {
+    size = big_endian(bytes[..8])
+    reframes(bytes[8 + size..])
+    big_endian_order(big_endian_bytes(size, 8), bytes[..8])
+    prove framed(items) == big_endian_bytes(size, 8) + items[0] + framed(items[1..])
   }
 }

@@ -1,12 +1,12 @@
 // # Words and phrases
 // This is only for proofs. It says where a part of a readable line ends, so that a name or a value
-// can't pass for the punctuation around it. Outside quotes, a *phrase* has no `=`, and a *word* also
-// has no `.` or `[`, except for the dot in `#3].key`. Neither has a line break.
+// can't pass for the punctuation around it. Outside quotes, a *phrase* has no `=`, and a *word*
+// also has no `.` or `[`, except for the dot in `#3].key`. Neither has a line break.
 
 pub spec type Unit = word | phrase
 
-// Where a reader is: outside quotes, between a `#` and its dot, in quotes, after a backslash, or past
-// the end of the word or the phrase.
+// Where a reader is: outside quotes, between a `#` and its dot, in quotes, after a backslash, or
+// past the end of the word or the phrase.
 pub spec type Place = outside | in_position | in_quotes | in_escape | past_end
 
 pub spec fn is_whole(unit: Unit, text: [u8]) -> Bool { after(unit, :outside, text) is :outside }
