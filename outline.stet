@@ -250,3 +250,235 @@ proof fn position_is_step(index: Int, side: [u8]) {
   words.joins(:word, :in_position, number, ['.'] + side)
   prove position_step(index, side)[1..] == ['#'] + (number + (['.'] + side))
 }
+
+// No step leads to two values.
+pub proof fn steps_differ(bytes: [u8], a: Child, b: Child) {
+  require is_readable(bytes), children_of(bytes).has(a), children_of(bytes).has(b), a.step == b.step
+
+  claim a == b
+
+  unfold is_readable(bytes)
+  unfold children_of(bytes)
+  items = items_of(bytes)
+  if bytes[0] == kinds.record {
+    field_steps_differ(bytes, a, b)
+  } else if bytes[0] == kinds.case {
+    field_steps_differ(items[1], a, b)
+  } else if bytes[0] == kinds.map {
+    i = source_of(items, a)
+    j = source_of(items, b)
+    step_gives_entry(i, items[i], a, j, items[j], b)
+    if i != j { ascending.keys_differ(items, min(i, j), max(i, j)) }
+  } else {
+    i = children_of(bytes).find(a) else 0
+    j = children_of(bytes).find(b) else 0
+    step_gives_index(i, items[i], j, items[j])
+  }
+}
+
+// Two values are the same if they have the same summary and the same children.
+pub proof fn determines_value(a: [u8], b: [u8]) {
+  require is_readable(a), is_readable(b), summary_of(a) == summary_of(b)
+  require have_same_items(children_of(a), children_of(b))
+
+  claim a == b
+
+  unfold is_readable(a)
+  unfold is_readable(b)
+  unfold summary_of(a)
+  unfold summary_of(b)
+  unfold children_of(a)
+  unfold children_of(b)
+  summary_gives_kind(a)
+  summary_gives_kind(b)
+  if kind_shown(summary_of(a)) is none {
+    spelling.scalars_differ(a, b)
+    return
+  }
+
+  prove a[0] == b[0]
+  ours = items_of(a)
+  theirs = items_of(b)
+  if a[0] == kinds.record {
+    fields_determine_record(a, b)
+  } else if a[0] == kinds.case {
+    prove [':'] + name_spelling(ours[0]) == [':'] + name_spelling(theirs[0])
+    spelling.names_differ(ours[0], theirs[0])
+    fields_determine_record(ours[1], theirs[1])
+  } else if a[0] == kinds.map {
+    has_entries_of(ours, theirs)
+    has_entries_of(theirs, ours)
+    ascending.has_one_order(ours, theirs)
+  } else {
+    starts_with_items_of(ours, theirs)
+    starts_with_items_of(theirs, ours)
+  }
+
+  prove ours == theirs
+  frames.repacks(a[0], a)
+  frames.repacks(b[0], b)
+}
+
+pub spec fn have_same_items<T: Exact + Equal>(a: [T], b: [T]) -> Bool {
+  (every item in a { b.has(item) }) and every item in b { a.has(item) }
+}
+
+// The kind of value that has this summary, or none for a Bool, an integer or a text.
+spec fn kind_shown(summary: [u8]?) -> u8? {
+  text = summary else return kinds.record
+  match text.first() else 0 {
+    'e' => kinds.record
+    ':' => kinds.case
+    'l' => kinds.list
+    's' => kinds.set
+    'm' => kinds.map
+    else => none
+  }
+}
+
+proof fn summary_gives_kind(bytes: [u8]) {
+  require is_readable(bytes)
+
+  claim bytes.size > 0
+  claim if bytes[0] is kinds.record | kinds.case | kinds.list | kinds.set | kinds.map {
+    kind_shown(summary_of(bytes)) == bytes[0]
+  } else {
+    kind_shown(summary_of(bytes)) is none
+  }
+
+  unfold is_readable(bytes)
+  unfold summary_of(bytes)
+  spelling.scalar_is_word(bytes)
+}
+
+proof fn field_steps_differ(record: [u8], a: Child, b: Child) {
+  spec entries = items_of(record)
+
+  require is_record(record), field_children(entries).has(a), field_children(entries).has(b)
+  require a.step == b.step
+
+  claim a == b
+
+  i = field_children(entries).find(a) else 0
+  j = field_children(entries).find(b) else 0
+  step_gives_name(entries[i], entries[j])
+  if i != j { ascending.keys_differ(entries, min(i, j), max(i, j)) }
+}
+
+proof fn fields_determine_record(a: [u8], b: [u8]) {
+  require is_record(a), is_record(b)
+  require have_same_items(field_children(items_of(a)), field_children(items_of(b)))
+
+  claim a == b
+
+  prove every entry in items_of(a) { items_of(b).has(entry) } by { has_field(b, entry) }
+  prove every entry in items_of(b) { items_of(a).has(entry) } by { has_field(a, entry) }
+
+  ascending.has_one_order(items_of(a), items_of(b))
+  frames.repacks(kinds.record, a)
+  frames.repacks(kinds.record, b)
+}
+
+proof fn has_field(record: [u8], entry: [u8]) {
+  spec entries = items_of(record)
+
+  require is_record(record), ascending.is_entry(entry), is_utf8(key_of(entry))
+  require field_children(entries).has(field_child(entry))
+
+  claim entries.has(entry)
+
+  found = entries[field_children(entries).find(field_child(entry)) else 0]
+  step_gives_name(entry, found)
+  ascending.is_key_and_value(entry)
+  ascending.is_key_and_value(found)
+}
+
+proof fn starts_with_items_of(a: [[u8]], b: [[u8]]) {
+  require every child in item_children(a) { item_children(b).has(child) }
+
+  claim every i in 0..a.size { i < b.size and a[i] == b[i] } by {
+    j = item_children(b).find(item_children(a)[i]) else 0
+    step_gives_index(i, a[i], j, b[j])
+  }
+}
+
+proof fn has_entries_of(a: [[u8]], b: [[u8]]) {
+  require are_entries(a), are_entries(b)
+  require every child in entry_children(a) { entry_children(b).has(child) }
+
+  claim every i in 0..a.size { b.has(a[i]) } by {
+    has_children_of_entry(a, i)
+    has_entry(b, i, a[i])
+  }
+}
+
+proof fn has_children_of_entry(entries: [[u8]], index: Int) {
+  require 0 <= index < entries.size
+
+  claim every child in children_of_entry(index, entries[index]) {
+    entry_children(entries).has(child)
+  }
+
+  if index < entries.size - 1 { has_children_of_entry(entries[..entries.size - 1], index) }
+}
+
+proof fn has_entry(entries: [[u8]], index: Int, entry: [u8]) {
+  spec children = children_of_entry(index, entry)
+
+  require are_entries(entries), ascending.is_entry(entry), index >= 0
+  require every child in children { entry_children(entries).has(child) }
+
+  claim entries.has(entry)
+
+  first = children[0]
+  last = children[children.size - 1]
+  i = source_of(entries, first)
+  j = source_of(entries, last)
+  step_gives_entry(index, entry, first, i, entries[i], first)
+  step_gives_entry(index, entry, last, j, entries[j], last)
+  ascending.is_key_and_value(entry)
+  ascending.is_key_and_value(entries[j])
+}
+
+proof fn step_gives_name(a: [u8], b: [u8]) {
+  require is_utf8(key_of(a)), is_utf8(key_of(b)), field_child(a).step == field_child(b).step
+
+  claim key_of(a) == key_of(b)
+
+  spelling.names_differ(key_of(a), key_of(b))
+}
+
+proof fn step_gives_index(i: Int, a: [u8], j: Int, b: [u8]) {
+  require item_child(i, a).step == item_child(j, b).step
+
+  claim i == j
+
+  prove signed_decimal(i) == signed_decimal(j)
+}
+
+// A step in a map says which key it's for, or else which position and which side of the entry.
+proof fn step_gives_entry(i: Int, a: [u8], a_child: Child, j: Int, b: [u8], b_child: Child) {
+  require children_of_entry(i, a).has(a_child), children_of_entry(j, b).has(b_child)
+  require a_child.step == b_child.step
+
+  claim if scalar_spelling(key_of(a)) is not none {
+    key_of(a) == key_of(b) and a_child.bytes == value_of(a) and b_child.bytes == value_of(b)
+  } else {
+    i == j
+      and scalar_spelling(key_of(b)) is none
+      and (a_child == children_of_entry(i, a)[0]) == (b_child == children_of_entry(j, b)[0])
+  }
+
+  spelling.scalar_is_word(key_of(a))
+  spelling.scalar_is_word(key_of(b))
+  prove (scalar_spelling(key_of(a)) is none) == (a_child.step[1] == '#')
+  prove (scalar_spelling(key_of(b)) is none) == (b_child.step[1] == '#')
+  if scalar_spelling(key_of(a)) is not none {
+    spelling.scalars_differ(key_of(a), key_of(b))
+  } else {
+    last = a_child.step[a_child.step.size - 1]
+    prove (a_child == children_of_entry(i, a)[0]) == (last == 'y')
+    prove (b_child == children_of_entry(j, b)[0]) == (last == 'y')
+    prove signed_decimal(i) == signed_decimal(j)
+  }
+}
