@@ -145,8 +145,8 @@ pub fn decode<T: Canonical>(encoding: [u8]) -> T fails DecodeError {
 // observer can read bytes that don't decode as the record that they expected.
 pub fn describe(encoding: [u8]) -> Text fails Malformed {
   var lines = List<Text>()
-  for path, value in readable.values(encoding) {
-    lines.push(if path.is_empty() { value } else { "{path} = {value}" })
+  for line in readable.values(encoding) {
+    lines.push(if line.path.is_empty() { line.text } else { "{line.path} = {line.text}" })
   }
 
   lines.join("\n")
@@ -155,8 +155,8 @@ pub fn describe(encoding: [u8]) -> Text fails Malformed {
 // Returns each line of `describe` on which two encodings disagree. Those that only `theirs` has
 // come last.
 pub fn differences(ours: [u8], theirs: [u8]) -> List<Difference> fails Malformed {
-  our_values = readable.values(ours)
-  their_values = readable.values(theirs)
+  our_values = Map.of(readable.values(ours), line => (line.path, line.text))
+  their_values = Map.of(readable.values(theirs), line => (line.path, line.text))
 
   var found = List<Difference>()
   for path, value in our_values {

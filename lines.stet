@@ -46,7 +46,7 @@ pub spec fn is_canonical(value: Value) -> Bool {
 
 pub spec fn lines_of_each(values: [Value]) -> [Line] { values.flat_map(value => lines_of(value)) }
 
-pub proof fn unfolds(value: Value) {
+proof fn unfolds(value: Value) {
   require is_readable(value.bytes)
 
   claim lines_of(value) == own_line(value) + lines_of_each(values_in(value))
@@ -57,6 +57,33 @@ pub proof fn unfolds(value: Value) {
   }
 
   skips_none(value.bytes.size, values_in(value))
+}
+
+// A reader keeps the lines that it has shown, and the values that it has yet to read. It loses no
+// line by swapping the last of those for its own line and the values inside it, in any order.
+pub proof fn reads_one_level(shown: [Line], later: [Value], value: Value, inner: [Value]) {
+  require is_readable(value.bytes), is_permutation(inner, values_in(value))
+
+  claim is_permutation(
+    shown + own_line(value) + lines_of_each(later + inner),
+    shown + lines_of_each(later + [value]),
+  )
+
+  unfolds(value)
+  order_is_ignored(inner, values_in(value))
+  prove lines_of_each(later + inner) == lines_of_each(later) + lines_of_each(inner)
+  prove lines_of_each(later + [value]) == lines_of_each(later) + lines_of(value)
+}
+
+// If that value can't be read, the whole isn't canonical.
+pub proof fn has_unreadable_line(shown: [Line], later: [Value], value: Value, whole: Value) {
+  require is_permutation(shown + lines_of_each(later + [value]), lines_of(whole))
+
+  claim if is_canonical(whole) { is_readable(value.bytes) }
+
+  shows_readable(value)
+  prove lines_of_each(later + [value]) == lines_of_each(later) + lines_of(value)
+  prove every line in lines_of(value) { lines_of(whole).has(line) }
 }
 
 // Canonical values that have the same lines, in any order, are the same.
@@ -182,6 +209,21 @@ proof fn skips_none(size: Int, values: [Value]) {
   claim lines_of_smaller(size, values) == lines_of_each(values)
 
   if values.size > 0 { skips_none(size, values[1..]) }
+}
+
+proof fn order_is_ignored(a: [Value], b: [Value]) {
+  require is_permutation(a, b)
+
+  claim is_permutation(lines_of_each(a), lines_of_each(b))
+
+  if a.size == 0 { return }
+  prove b.has(a[0])
+  at = b.find(a[0]) else 0
+  prove b == b[..at] + [a[0]] + b[at + 1..]
+  order_is_ignored(a[1..], b[..at] + b[at + 1..])
+  prove lines_of_each(a) == lines_of(a[0]) + lines_of_each(a[1..])
+  prove lines_of_each(b) == lines_of_each(b[..at]) + lines_of(a[0]) + lines_of_each(b[at + 1..])
+  prove lines_of_each(b[..at] + b[at + 1..]) == lines_of_each(b[..at]) + lines_of_each(b[at + 1..])
 }
 
 proof fn shows_readable(value: Value) {

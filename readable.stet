@@ -2,8 +2,11 @@
 // An encoding is shown as a line for each value in it, such as `candidates[0].name = "Ada"`. Bytes
 // that differ never have the same lines, so whatever changed a seed can be seen.
 
-import ./frames
+import ./ascending { are_entries, is_ascending, key_of, value_of }
+import ./frames { unpacked }
 import ./kinds
+import ./lines { Value, lines_of, lines_of_each, placed }
+import ./outline { Child, items_of }
 import ./spelling { name_text, scalar_text }
 
 // The bytes at this path aren't in the canonical form. The path of the whole encoding is empty.
@@ -15,17 +18,57 @@ Malformed is Shown {
   }
 }
 
+// What's shown for the value at a path.
+pub data Line { path: Text, text: Text }
+
 // A value that hasn't been read yet.
 type Node { path: Text, bytes: [u8] }
 
-// Returns the text of each value in an encoding, by its path, in the order that they're shown.
-pub fn values(encoding: [u8]) -> Map<Text, Text> fails Malformed {
+// Whether these are all the lines of a canonical encoding, in some order.
+pub spec fn are_lines_of(found: [Line], encoding: [u8]) -> Bool {
+  lines.is_canonical(whole(encoding)) and is_permutation(modeled(found), lines_of(whole(encoding)))
+}
+
+pub spec fn whole(encoding: [u8]) -> Value { Value { path: [], bytes: encoding } }
+
+pub spec fn modeled(found: [Line]) -> [lines.Line] {
+  found.map(line => lines.Line { path: in_steps(line.path), text: line.text.bytes })
+}
+
+// A path with its first dot, which isn't printed.
+pub spec fn in_steps(path: [u8]) -> [u8] {
+  if path.size == 0 or path[0] == '[' { path } else { ['.'] + path }
+}
+
+// Returns a line for each value in an encoding, in the order that they're shown.
+pub fn values(encoding: [u8]) -> List<Line> fails Malformed {
+  claim succeeds == lines.is_canonical(whole(encoding))
+  claim if succeeds { are_lines_of(result, encoding) }
+
   // This keeps its own stack, so that deeply nested bytes can't overflow the program's.
-  var found = Map<Text, Text>(), pending: List<Node> = [Node { path: "", bytes: encoding }]
+  var found = List<Line>(), pending: List<Node> = [Node { path: "", bytes: encoding }]
   while pending.pop() is some(node) {
+    invariant every line in found { line.text.size > 0 }
+    invariant is_permutation(
+      modeled(found) + lines_of_each(values_at(pending)),
+      lines_of(whole(encoding)),
+    )
+
+    spec value = Value { path: in_steps(node.path), bytes: node.bytes }
+    spec shown = modeled(found)
+    spec later = values_at(pending)
+    prove is_permutation(shown + lines_of_each(later + [value]), lines_of(whole(encoding)))
+    proof lines.has_unreadable_line(shown, later, value, whole(encoding))
+
     (summary, children) = read_node(node.path, node.bytes) else fail Malformed { path: node.path }
-    if summary is some(text) { found.put(node.path, text) }
+    proof outline.has_proper_summary(node.bytes)
+    if summary is some(text) { found.push(Line { path: node.path, text }) }
     pending.append(children.reversed())
+
+    spec inner = values_at(children.reversed())
+    prove modeled(found) == shown + lines.own_line(value), values_at(pending) == later + inner
+    prove is_permutation(inner, values_at(children))
+    proof lines.reads_one_level(shown, later, value, inner)
   }
 
   found
@@ -35,6 +78,16 @@ pub fn values(encoding: [u8]) -> Map<Text, Text> fails Malformed {
 // fields.
 fn read_node(path: Str, bytes: [u8]) -> (Text?, List<Node>)? {
   from bytes
+  claim (result is not none) == outline.is_readable(bytes)
+  claim if result is some((summary, nodes)) {
+    summary == outline.summary_of(bytes) and are_nodes_of(nodes, path, outline.children_of(bytes))
+  }
+
+  proof {
+    unfold outline.is_readable(bytes)
+    unfold outline.summary_of(bytes)
+    unfold outline.children_of(bytes)
+  }
 
   match try bytes.first() {
     kinds.record => {
@@ -63,10 +116,18 @@ fn read_node(path: Str, bytes: [u8]) -> (Text?, List<Node>)? {
 
 fn field_nodes(path: Str, record: [u8]) -> List<Node>? {
   from record
+  claim (result is not none) == outline.is_record(record)
+  claim if result is some(nodes) {
+    are_nodes_of(nodes, path, outline.field_children(items_of(record)))
+  }
 
   var nodes = List<Node>()
-  for (name, bytes) in try unpack_entries(kinds.record, record) {
+  for done, (name, bytes) in try unpack_entries(kinds.record, record) {
+    invariant every entry in items_of(record)[..done] { is_utf8(key_of(entry)) }
+    invariant values_at(nodes) == placed_at(path, outline.field_children(items_of(record)[..done]))
+
     field = try name_text(name)
+    proof spelling.name_is_word(name)
     nodes.push(Node { path: if path.is_empty() { field } else { "{path}.{field}" }, bytes })
   }
 
@@ -76,18 +137,35 @@ fn field_nodes(path: Str, record: [u8]) -> List<Node>? {
 
 fn item_nodes(path: Str, items: [[u8]]) -> List<Node> {
   from items
+  claim values_at(result) == placed_at(path, outline.item_children(items))
 
   var nodes = List<Node>()
-  for index, bytes in items { nodes.push(Node { path: "{path}[{index}]", bytes }) }
+  for index, bytes in items {
+    invariant values_at(nodes) == placed_at(path, outline.item_children(items[..index]))
+
+    nodes.push(Node { path: "{path}[{index}]", bytes })
+  }
+
   nodes
 }
 
 // A simple key goes in the path. Any other has lines of its own, under its entry's position.
 fn entry_nodes(path: Str, entries: [([u8], [u8])]) -> List<Node> {
   from entries
+  claim every map: List<u8> {
+    if are_split(entries, items_of(map)) {
+      values_at(result) == placed_at(path, outline.entry_children(items_of(map)))
+    }
+  }
 
   var nodes = List<Node>()
   for index, (key, value) in entries {
+    invariant every map: List<u8> {
+      if are_split(entries, items_of(map)) {
+        values_at(nodes) == placed_at(path, outline.entry_children(items_of(map)[..index]))
+      }
+    }
+
     if scalar_text(key) is some(text) {
       nodes.push(Node { path: "{path}[{text}]", bytes: value })
     } else {
@@ -101,8 +179,13 @@ fn entry_nodes(path: Str, entries: [([u8], [u8])]) -> List<Node> {
 
 // Returns the keys and values of a record or a map, or none if a key is there twice.
 fn unpack_entries(kind: u8, bytes: [u8]) -> List<([u8], [u8])>? {
+  claim (result is not none) == (unpacked(kind, bytes) is some(items) and are_entries(items))
+  claim if result is some(entries) { are_split(entries, items_of(bytes)) }
+
   var entries = List<([u8], [u8])>()
-  for entry in try unpack_in_order(kind, bytes) {
+  for done, entry in try unpack_in_order(kind, bytes) {
+    invariant are_split(entries, items_of(bytes)[..done]), are_entries(items_of(bytes)[..done])
+
     [key, value] = (try frames.unpack(kinds.entry, entry))[..] else return none
 
     // An entry starts with its key, so two that share one are next to each other.
@@ -114,6 +197,27 @@ fn unpack_entries(kind: u8, bytes: [u8]) -> List<([u8], [u8])>? {
 }
 
 fn unpack_in_order(kind: u8, bytes: [u8]) -> List<[u8]>? {
+  claim result
+    == if unpacked(kind, bytes) is some(items) and is_ascending(items) { some(items) } else { none }
+
   items = try frames.unpack(kind, bytes)
   if every i in 1..items.size { items[i - 1].less(items[i]) } { items } else { none }
+}
+
+spec fn are_split(pairs: [([u8], [u8])], entries: [[u8]]) -> Bool {
+  pairs.size == entries.size and every i, entry in entries {
+    pairs[i].0 == key_of(entry) and pairs[i].1 == value_of(entry)
+  }
+}
+
+spec fn values_at(nodes: [Node]) -> [Value] {
+  nodes.map(node => Value { path: in_steps(node.path), bytes: node.bytes })
+}
+
+spec fn placed_at(path: [u8], children: [Child]) -> [Value] {
+  children.map(child => placed(in_steps(path), child))
+}
+
+spec fn are_nodes_of(nodes: [Node], path: [u8], children: [Child]) -> Bool {
+  is_permutation(values_at(nodes), placed_at(path, children))
 }
