@@ -20,6 +20,7 @@ import ./fields
 import ./frames
 import ./generator
 import ./kinds
+import ./printed
 import ./readable
 import ./unordered
 
@@ -144,11 +145,13 @@ pub fn decode<T: Canonical>(encoding: [u8]) -> T fails DecodeError {
 // Returns an encoding as lines such as `candidates[0].name = "Ada"`. It needs no type, so an
 // observer can read bytes that don't decode as the record that they expected.
 pub fn describe(encoding: [u8]) -> Text fails Malformed {
-  var lines = List<Text>()
-  for line in readable.values(encoding) {
-    lines.push(if line.path.is_empty() { line.text } else { "{line.path} = {line.text}" })
-  }
+  claim succeeds == readable.is_encoding(encoding)
+  claim if succeeds { printed.is_description(result, encoding) }
 
+  found = readable.values(encoding)
+  lines =
+    found.map(line => if line.path.is_empty() { line.text } else { "{line.path} = {line.text}" })
+  proof printed.describes(found, lines, encoding)
   lines.join("\n")
 }
 

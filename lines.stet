@@ -128,6 +128,29 @@ pub proof fn paths_differ(value: Value, a: Line, b: Line) {
   paths_differ(placed(value.path, child), a, b)
 }
 
+// Whether a path is a phrase that's empty or starts with a step.
+pub spec fn is_path(path: [u8]) -> Bool {
+  is_whole(:phrase, path)
+    and (path.size == 0 or path[0] == '[' or (path.size > 1 and path[0] == '.' and path[1] != '['))
+}
+
+pub proof fn is_made_of_phrases(value: Value, line: Line) {
+  require is_canonical(value), is_path(value.path), lines_of(value).has(line)
+  decreases value.bytes.size
+
+  claim is_path(line.path), is_whole(:phrase, line.text)
+
+  shows_readable(value)
+  outline.has_proper_summary(value.bytes)
+  comes_from_source(value, line)
+  if own_line(value).has(line) { return }
+  child = source_of(value, line)
+  has_child(value, child)
+  words.word_is_phrase(:outside, child.step[1..])
+  words.joins(:phrase, :outside, value.path, child.step)
+  is_made_of_phrases(placed(value.path, child), line)
+}
+
 // The child that a line of a value comes from, unless it's the value's own.
 spec fn source_of(value: Value, line: Line) -> Child {
   opaque
@@ -295,7 +318,7 @@ proof fn stays_under(value: Value, line: Line) {
   stays_under(placed(value.path, child), line)
 }
 
-proof fn has_a_line(value: Value) {
+pub proof fn has_a_line(value: Value) {
   require is_canonical(value)
   decreases value.bytes.size
 

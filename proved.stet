@@ -4,6 +4,7 @@
 
 import time
 import ./ballot { Canonical, Configuration, decode, draw, encode }
+import ./printed
 
 pub data Seats { open: Int, total: Int } where open <= total
 pub data Candidate { name: Text, ward: Int }
@@ -117,4 +118,14 @@ pub fn reordered_contests_encode_alike(contest: Contest) -> Bool {
   proof ballot.field_order_is_ignored(seats, contest.seats)
   proof ballot.field_order_is_ignored(reordered, contest)
   encode(reordered) == encode(contest)
+}
+
+// This one is about any bytes at all, whatever type they came from.
+pub fn only_equal_encodings_read_alike(a: [u8], b: [u8]) -> Bool {
+  claim result
+
+  ours = ballot.describe(a) catch _ { return true }
+  theirs = ballot.describe(b) catch _ { return true }
+  proof if ours == theirs { printed.determines_encoding(ours, a, b) }
+  (ours == theirs) == (a == b)
 }

@@ -24,9 +24,12 @@ pub data Line { path: Text, text: Text }
 // A value that hasn't been read yet.
 type Node { path: Text, bytes: [u8] }
 
+// Whether some bytes are canonical throughout, as every configuration's encoding is meant to be.
+pub spec fn is_encoding(bytes: [u8]) -> Bool { lines.is_canonical(whole(bytes)) }
+
 // Whether these are all the lines of a canonical encoding, in some order.
 pub spec fn are_lines_of(found: [Line], encoding: [u8]) -> Bool {
-  lines.is_canonical(whole(encoding)) and is_permutation(modeled(found), lines_of(whole(encoding)))
+  is_encoding(encoding) and is_permutation(modeled(found), lines_of(whole(encoding)))
 }
 
 pub spec fn whole(encoding: [u8]) -> Value { Value { path: [], bytes: encoding } }
@@ -42,7 +45,7 @@ pub spec fn in_steps(path: [u8]) -> [u8] {
 
 // Returns a line for each value in an encoding, in the order that they're shown.
 pub fn values(encoding: [u8]) -> List<Line> fails Malformed {
-  claim succeeds == lines.is_canonical(whole(encoding))
+  claim succeeds == is_encoding(encoding)
   claim if succeeds { are_lines_of(result, encoding) }
 
   // This keeps its own stack, so that deeply nested bytes can't overflow the program's.
