@@ -34,8 +34,10 @@ pub spec fn are_lines_of(found: [Line], encoding: [u8]) -> Bool {
 
 pub spec fn whole(encoding: [u8]) -> Value { Value { path: [], bytes: encoding } }
 
-pub spec fn modeled(found: [Line]) -> [lines.Line] {
-  found.map(line => lines.Line { path: in_steps(line.path), text: line.text.bytes })
+pub spec fn modeled(found: [Line]) -> [lines.Line] { found.map(line => model_of(line)) }
+
+spec fn model_of(line: Line) -> lines.Line {
+  lines.Line { path: in_steps(line.path), text: line.text.bytes }
 }
 
 // A path with its first dot, which isn't printed.
@@ -75,6 +77,52 @@ pub fn values(encoding: [u8]) -> List<Line> fails Malformed {
   }
 
   found
+}
+
+// Returns the same lines, for looking one up by its path.
+pub fn by_path(encoding: [u8]) -> Map<Text, Text> fails Malformed {
+  claim succeeds == is_encoding(encoding)
+  claim if succeeds { is_table_of(result, encoding) }
+
+  found = values(encoding)
+  proof reads_each_path(found, encoding)
+  var table = Map<Text, Text>()
+  for done, line in found {
+    invariant every path, text in table { text_at(encoding, path) == text }
+    invariant every i in 0..done { table.has(found[i].path) }
+
+    table.put(line.path, line.text)
+  }
+
+  table
+}
+
+// What an encoding's line at this path says, if it has one.
+pub spec fn text_at(encoding: [u8], path: [u8]) -> [u8]? {
+  opaque
+
+  all = lines_of(whole(encoding))
+  if all.find_where(line => line.path == in_steps(path)) is some(at) { all[at].text } else { none }
+}
+
+pub spec fn is_table_of(table: Map<Text, Text>, encoding: [u8]) -> Bool {
+  is_encoding(encoding)
+    and (every path: Text { table.get(path) == text_at(encoding, path) })
+    and every line in lines_of(whole(encoding)) {
+      any path, text in table { line.path == in_steps(path) and line.text == text.bytes }
+    }
+}
+
+// No two encodings have the same text at every path.
+pub proof fn tables_differ(a_table: Map<Text, Text>, a: [u8], b_table: Map<Text, Text>, b: [u8]) {
+  require is_table_of(a_table, a), is_table_of(b_table, b)
+  require every path: Text { text_at(a, path) == text_at(b, path) }
+
+  claim a == b
+
+  has_lines_of(a_table, a, b)
+  has_lines_of(b_table, b, a)
+  lines.determine_value(whole(a), whole(b))
 }
 
 // Returns what to show for a value itself, and the values inside it. A record shows only its
@@ -223,4 +271,58 @@ spec fn placed_at(path: [u8], children: [Child]) -> [Value] {
 
 spec fn are_nodes_of(nodes: [Node], path: [u8], children: [Child]) -> Bool {
   is_permutation(values_at(nodes), placed_at(path, children))
+}
+
+proof fn reads_each_path(found: [Line], encoding: [u8]) {
+  require are_lines_of(found, encoding)
+
+  claim every line in found { text_at(encoding, line.path) == line.text } by {
+    prove modeled(found).has(model_of(line))
+    finds_line(encoding, line.path, line.text)
+  }
+
+  claim every line in lines_of(whole(encoding)) {
+    any each in found { model_of(each) == line }
+  }
+
+  claim every path: Text {
+    text_at(encoding, path) is none or any line in found { line.path == path }
+  } by {
+    has_line_at(encoding, path)
+  }
+}
+
+proof fn has_lines_of(table: Map<Text, Text>, ours: [u8], theirs: [u8]) {
+  require is_table_of(table, ours),
+    every path: Text { text_at(ours, path) == text_at(theirs, path) }
+
+  claim every line in lines_of(whole(ours)) { lines_of(whole(theirs)).has(line) }
+
+  prove every path, text in table {
+    lines_of(whole(theirs)).has(lines.Line { path: in_steps(path), text: text.bytes })
+  } by {
+    has_line_at(theirs, path)
+  }
+}
+
+proof fn has_line_at(encoding: [u8], path: [u8]) {
+  claim if text_at(encoding, path) is some(text) {
+    lines_of(whole(encoding)).has(lines.Line { path: in_steps(path), text })
+  }
+
+  unfold text_at(encoding, path)
+}
+
+proof fn finds_line(encoding: [u8], path: [u8], text: [u8]) {
+  spec line = lines.Line { path: in_steps(path), text }
+
+  require is_encoding(encoding), lines_of(whole(encoding)).has(line)
+
+  claim text_at(encoding, path) == text
+
+  unfold text_at(encoding, path)
+  has_line_at(encoding, path)
+  if text_at(encoding, path) is some(first) {
+    lines.paths_differ(whole(encoding), line, lines.Line { path: in_steps(path), text: first })
+  }
 }
