@@ -20,8 +20,8 @@ import ./fields
 import ./frames
 import ./generator
 import ./kinds
-import ./printed
 import ./readable { text_at }
+import ./reading/printed
 import ./unordered
 
 // A record that a ballot's order can be drawn from. Its line says which field lists the candidates.

@@ -4,7 +4,7 @@
 
 import time
 import ./ballot { Canonical, Configuration, decode, draw, encode }
-import ./printed
+import ./reading/printed
 
 pub data Seats { open: Int, total: Int } where open <= total
 pub data Candidate { name: Text, ward: Int }

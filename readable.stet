@@ -2,12 +2,12 @@
 // An encoding is shown as a line for each value in it, such as `candidates[0].name = "Ada"`. Bytes
 // that differ never have the same lines, so whatever changed a seed can be seen.
 
-import ./ascending { are_entries, is_ascending, key_of, value_of }
+import ./reading/ascending { are_entries, is_ascending, key_of, value_of }
 import ./frames { unpacked }
 import ./kinds
-import ./lines { Value, lines_of, lines_of_each, placed }
-import ./outline { Child, items_of }
-import ./spelling { name_text, scalar_text }
+import ./reading/lines { Value, lines_of, lines_of_each, placed }
+import ./reading/outline { Child, items_of }
+import ./reading/spelling { name_text, scalar_text }
 
 // The bytes at this path aren't in the canonical form. The path of the whole encoding is empty.
 pub data Malformed { path: Text }

@@ -2,8 +2,8 @@
 // This is only for proofs. It has what a reader can conclude from comparing each item of a set, a
 // record or a map with the one before it.
 
-import ./frames { packed, unpacked }
-import ./kinds
+import ../frames { packed, unpacked }
+import ../kinds
 
 pub spec fn is_ascending(items: [[u8]]) -> Bool {
   every i in 1..items.size { items[i - 1].less(items[i]) }

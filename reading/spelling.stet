@@ -1,7 +1,7 @@
 // # How names and single values are spelled in the readable form
 // No two names have the same spelling, and nor do any two values.
 
-import ./kinds
+import ../kinds
 import ./words { after, is_whole }
 
 // The spelling of a Bool, an integer or a text, or none if these bytes aren't one's encoding.

@@ -4,8 +4,8 @@
 // bytes.
 
 import ./ascending { are_entries, is_ascending, key_of, value_of }
-import ./frames { unpacked }
-import ./kinds
+import ../frames { unpacked }
+import ../kinds
 import ./spelling { name_spelling, scalar_spelling }
 import ./words { is_whole }
 

@@ -2,7 +2,7 @@
 // This is only for proofs. It shows that the lines can be told apart again once they're printed.
 
 import ./lines { Line, is_path, lines_of }
-import ./readable { is_encoding, whole }
+import ../readable { is_encoding, whole }
 import ./words { is_whole }
 
 // Whether a text has the lines of an encoding, each once, and no others.
