@@ -318,3 +318,12 @@ Shortlist is Configuration {
 test "any slice of a list in the record can be drawn" (shortlist: Shortlist) {
   expect draw(shortlist).order.size == shortlist.candidates().size
 }
+
+test "whatever is encoded can be described" (
+  rules: Rules,
+  schedule: Schedule,
+  widths: Widths,
+  offsets: Offsets,
+) {
+  expect describe(encode((rules, schedule, widths, offsets))) succeeds
+}

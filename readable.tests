@@ -120,3 +120,30 @@ test "a change to any one bit is either refused or shown" {
     }
   }
 }
+
+fn text_keyed(keys: [Str]) -> List<u8> { encode(Map.of(keys, key => (Text(key), 1))) }
+
+test "a name or a text can't forge another value's lines" {
+  forgeries = [
+    record([("a", "i1")]),
+    record([("a = 1\nb", "i1")]),
+    record([("a", "i1"), ("b", "i1")]),
+    record([("a", "t\"\nb = \"")]),
+    record([("a", "t"), ("b", "t")]),
+    record([("", "i1")]),
+    record([("a", "r")]),
+    record([("a", "tempty record")]),
+    encode<Text>("a = 1"),
+    text_keyed(["a"]),
+    text_keyed(["a\"] = 1\n[\"b"]),
+    text_keyed(["#0"]),
+    encode(Map.of_pairs([((0, 0), 1)])),
+  ]
+
+  for i, ours in forgeries {
+    for j, theirs in forgeries {
+      expect (describe(ours) == describe(theirs)) == (i == j)
+      expect differences(ours, theirs).is_empty() == (i == j)
+    }
+  }
+}
