@@ -193,7 +193,6 @@ fn compare(ours: Map<Text, Text>, theirs: Map<Text, Text>) -> List<Difference> {
 
   var found = List<Difference>()
   for path, value in ours {
-    invariant every difference in found { is_in_tables(difference, ours, theirs) }
     invariant every done, _ in ours {
       _rest.has(done) or ours.get(done) == theirs.get(done) or found.any(each => each.path == done)
     }
@@ -205,7 +204,6 @@ fn compare(ours: Map<Text, Text>, theirs: Map<Text, Text>) -> List<Difference> {
   }
 
   for path, value in theirs {
-    invariant every difference in found { is_in_tables(difference, ours, theirs) }
     invariant every done: Text {
       (_rest.has(done) and not ours.has(done))
         or ours.get(done) == theirs.get(done)

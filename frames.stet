@@ -100,6 +100,5 @@ proof fn reframes(bytes: [u8]) {
     size = big_endian(bytes[..8])
     reframes(bytes[8 + size..])
     big_endian_order(big_endian_bytes(size, 8), bytes[..8])
-    prove framed(items) == big_endian_bytes(size, 8) + items[0] + framed(items[1..])
   }
 }

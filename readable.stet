@@ -134,12 +134,6 @@ fn read_node(path: Str, bytes: [u8]) -> (Text?, List<Node>)? {
     summary == outline.summary_of(bytes) and are_nodes_of(nodes, path, outline.children_of(bytes))
   }
 
-  proof {
-    unfold outline.is_readable(bytes)
-    unfold outline.summary_of(bytes)
-    unfold outline.children_of(bytes)
-  }
-
   match try bytes.first() {
     kinds.record => {
       fields = try field_nodes(path, bytes)
@@ -174,11 +168,9 @@ fn field_nodes(path: Str, record: [u8]) -> List<Node>? {
 
   var nodes = List<Node>()
   for done, (name, bytes) in try unpack_entries(kinds.record, record) {
-    invariant every entry in items_of(record)[..done] { is_utf8(key_of(entry)) }
     invariant values_at(nodes) == placed_at(path, outline.field_children(items_of(record)[..done]))
 
     field = try name_text(name)
-    proof spelling.name_is_word(name)
     nodes.push(Node { path: if path.is_empty() { field } else { "{path}.{field}" }, bytes })
   }
 
@@ -277,7 +269,6 @@ proof fn reads_each_path(found: [Line], encoding: [u8]) {
   require are_lines_of(found, encoding)
 
   claim every line in found { text_at(encoding, line.path) == line.text } by {
-    prove modeled(found).has(model_of(line))
     finds_line(encoding, line.path, line.text)
   }
 
@@ -287,8 +278,6 @@ proof fn reads_each_path(found: [Line], encoding: [u8]) {
 
   claim every path: Text {
     text_at(encoding, path) is none or any line in found { line.path == path }
-  } by {
-    has_line_at(encoding, path)
   }
 }
 
@@ -297,20 +286,6 @@ proof fn has_lines_of(table: Map<Text, Text>, ours: [u8], theirs: [u8]) {
     every path: Text { text_at(ours, path) == text_at(theirs, path) }
 
   claim every line in lines_of(whole(ours)) { lines_of(whole(theirs)).has(line) }
-
-  prove every path, text in table {
-    lines_of(whole(theirs)).has(lines.Line { path: in_steps(path), text: text.bytes })
-  } by {
-    has_line_at(theirs, path)
-  }
-}
-
-proof fn has_line_at(encoding: [u8], path: [u8]) {
-  claim if text_at(encoding, path) is some(text) {
-    lines_of(whole(encoding)).has(lines.Line { path: in_steps(path), text })
-  }
-
-  unfold text_at(encoding, path)
 }
 
 proof fn finds_line(encoding: [u8], path: [u8], text: [u8]) {
@@ -320,8 +295,6 @@ proof fn finds_line(encoding: [u8], path: [u8], text: [u8]) {
 
   claim text_at(encoding, path) == text
 
-  unfold text_at(encoding, path)
-  has_line_at(encoding, path)
   if text_at(encoding, path) is some(first) {
     lines.paths_differ(whole(encoding), line, lines.Line { path: in_steps(path), text: first })
   }

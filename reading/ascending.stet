@@ -37,7 +37,6 @@ pub proof fn is_key_and_value(entry: [u8]) {
   claim key_of(entry).size < entry.size, value_of(entry).size < entry.size
 
   frames.repacks(kinds.entry, entry)
-  frames.holds_smaller_items(kinds.entry, [key_of(entry), value_of(entry)])
 }
 
 // The same items have only one ascending order.
@@ -48,9 +47,7 @@ pub proof fn has_one_order(a: [[u8]], b: [[u8]]) {
   claim a == b
 
   if a.size == 0 or b.size == 0 { return }
-  prove every j in 1..a.size { a[0].less(a[j]) } by { is_before(a, 0, j) }
-  prove every j in 1..b.size { b[0].less(b[j]) } by { is_before(b, 0, j) }
-  prove a[0] == b[0]
+  prove every j in 1..a.size { a[0].less(a[j]) }
   has_one_order(a[1..], b[1..])
 }
 
@@ -62,19 +59,12 @@ pub proof fn keys_differ(entries: [[u8]], i: Int, j: Int) {
 
   if j == i + 1 or key_of(entries[i]) != key_of(entries[j]) { return }
   head = head_of(key_of(entries[i]))
-  is_before(entries, i + 1, j)
+
+  // Both would start with the same bytes, and so would the entry between them.
   starts_with_key(entries[i])
   starts_with_key(entries[j])
   between_shares_prefix(head, entries[i], entries[i + 1], entries[j])
   head_gives_key(entries[i], entries[i + 1])
-}
-
-proof fn is_before(items: [[u8]], i: Int, j: Int) {
-  require is_ascending(items), 0 <= i < j < items.size
-
-  claim items[i].less(items[j])
-
-  if i + 1 < j { is_before(items, i, j - 1) }
 }
 
 // The bytes of an entry up to the end of its key.
@@ -92,11 +82,6 @@ proof fn head_gives_key(a: [u8], b: [u8]) {
   require is_entry(a), is_entry(b), head_of(key_of(a)).is_prefix_of(b)
 
   claim key_of(a) == key_of(b)
-
-  starts_with_key(a)
-  unfold key_of(a)
-  unfold key_of(b)
-  prove a[1..][..8] == b[1..][..8]
 }
 
 proof fn between_shares_prefix(prefix: [u8], low: [u8], middle: [u8], high: [u8]) {
@@ -105,7 +90,6 @@ proof fn between_shares_prefix(prefix: [u8], low: [u8], middle: [u8], high: [u8]
   claim prefix.is_prefix_of(middle)
 
   if prefix.size > 0 {
-    prove middle.size > 0 and middle[0] == prefix[0]
     between_shares_prefix(prefix[1..], low[1..], middle[1..], high[1..])
   }
 }

@@ -51,7 +51,6 @@ proof fn unfolds(value: Value) {
 
   claim lines_of(value) == own_line(value) + lines_of_each(values_in(value))
 
-  unfold lines_of(value)
   prove every child in children_of(value.bytes) { child.bytes.size < value.bytes.size } by {
     outline.has_proper_child(value.bytes, child)
   }
@@ -71,8 +70,6 @@ pub proof fn reads_one_level(shown: [Line], later: [Value], value: Value, inner:
 
   unfolds(value)
   order_is_ignored(inner, values_in(value))
-  prove lines_of_each(later + inner) == lines_of_each(later) + lines_of_each(inner)
-  prove lines_of_each(later + [value]) == lines_of_each(later) + lines_of(value)
 }
 
 // If that value can't be read, the whole isn't canonical.
@@ -82,8 +79,6 @@ pub proof fn has_unreadable_line(shown: [Line], later: [Value], value: Value, wh
   claim if is_canonical(whole) { is_readable(value.bytes) }
 
   shows_readable(value)
-  prove lines_of_each(later + [value]) == lines_of_each(later) + lines_of(value)
-  prove every line in lines_of(value) { lines_of(whole).has(line) }
 }
 
 // Canonical values that have the same lines, in any order, are the same.
@@ -96,7 +91,6 @@ pub proof fn determine_value(a: Value, b: Value) {
 
   shows_summary(a)
   shows_summary(b)
-  prove summary_of(a.bytes) == summary_of(b.bytes)
   prove every child in children_of(a.bytes) { children_of(b.bytes).has(child) } by {
     other = counterpart(a, child, b)
     has_counterpart(a, child, b)
@@ -140,7 +134,6 @@ pub proof fn is_made_of_phrases(value: Value, line: Line) {
 
   claim is_path(line.path), is_whole(:phrase, line.text)
 
-  shows_readable(value)
   outline.has_proper_summary(value.bytes)
   comes_from_source(value, line)
   if own_line(value).has(line) { return }
@@ -194,6 +187,7 @@ proof fn has_counterpart(ours: Value, child: Child, theirs: Value) {
     is_in_child(theirs, other, line)
   }
 
+  // The same goes the other way round.
   prove every line in lines_of(other_inner) { lines_of(inner).has(line) } by {
     is_in_child(ours, child, line)
   }
@@ -209,7 +203,6 @@ proof fn is_in_child(value: Value, child: Child, line: Line) {
   source = source_of(value, line)
   has_child(value, child)
   comes_from_source(value, line)
-  has_child(value, source)
   takes_one_step(line.path, value.path, child.step, source.step)
   outline.steps_differ(value.bytes, child, source)
 }
@@ -221,8 +214,6 @@ proof fn takes_one_step(path: [u8], start: [u8], a: [u8], b: [u8]) {
 
   a_rest = path[start.size + a.size..]
   b_rest = path[start.size + b.size..]
-  prove a + a_rest == path[start.size..] and b + b_rest == path[start.size..]
-  prove a[0] == b[0]
   words.has_one_end(:word, a[1..], a_rest, b[1..], b_rest)
 }
 
@@ -240,19 +231,14 @@ proof fn order_is_ignored(a: [Value], b: [Value]) {
   claim is_permutation(lines_of_each(a), lines_of_each(b))
 
   if a.size == 0 { return }
-  prove b.has(a[0])
   at = b.find(a[0]) else 0
   prove b == b[..at] + [a[0]] + b[at + 1..]
   order_is_ignored(a[1..], b[..at] + b[at + 1..])
   prove lines_of_each(a) == lines_of(a[0]) + lines_of_each(a[1..])
-  prove lines_of_each(b) == lines_of_each(b[..at]) + lines_of(a[0]) + lines_of_each(b[at + 1..])
-  prove lines_of_each(b[..at] + b[at + 1..]) == lines_of_each(b[..at]) + lines_of_each(b[at + 1..])
 }
 
 proof fn shows_readable(value: Value) {
   claim if is_canonical(value) { is_readable(value.bytes) }
-
-  unfold lines_of(value)
 }
 
 // The only line at a value's own path is its summary.
@@ -266,8 +252,6 @@ proof fn shows_summary(value: Value) {
     comes_from_source(value, line)
     if not own_line(value).has(line) { has_child(value, source_of(value, line)) }
   }
-
-  unfold lines_of(value)
 }
 
 proof fn has_child(value: Value, child: Child) {
@@ -281,10 +265,8 @@ proof fn has_child(value: Value, child: Child) {
     lines_of(value).has(line) and is_under(line.path, inner.path)
   }
 
-  shows_readable(value)
   unfolds(value)
   outline.has_proper_child(value.bytes, child)
-  prove values_in(value).has(inner)
   prove every line in lines_of(inner) { lines_of(value).has(line) }
   prove every line in lines_of(inner) { is_under(line.path, inner.path) } by {
     stays_under(inner, line)
@@ -299,7 +281,6 @@ proof fn comes_from_source(value: Value, line: Line) {
   claim own_line(value).has(line)
     or (children_of(value.bytes).has(source) and lines_of(placed(value.path, source)).has(line))
 
-  shows_readable(value)
   unfolds(value)
   unfold source_of(value, line)
 }
@@ -310,7 +291,6 @@ proof fn stays_under(value: Value, line: Line) {
 
   claim is_under(line.path, value.path)
 
-  unfold lines_of(value)
   if not is_readable(value.bytes) or own_line(value).has(line) { return }
   child = source_of(value, line)
   comes_from_source(value, line)
@@ -324,8 +304,6 @@ pub proof fn has_a_line(value: Value) {
 
   claim lines_of(value).size > 0
 
-  shows_summary(value)
-  outline.has_proper_summary(value.bytes)
   if summary_of(value.bytes) is none {
     child = children_of(value.bytes)[0]
     has_child(value, child)

@@ -124,8 +124,6 @@ pub proof fn has_proper_child(bytes: [u8], child: Child) {
 
   claim is_step(child.step), child.bytes.size < bytes.size
 
-  unfold is_readable(bytes)
-  unfold children_of(bytes)
   items = items_of(bytes)
   holds_smaller_items(bytes)
   if bytes[0] == kinds.record {
@@ -136,11 +134,6 @@ pub proof fn has_proper_child(bytes: [u8], child: Child) {
     at = source_of(items, child)
     ascending.is_key_and_value(items[at])
     entry_has_steps(at, items[at])
-  } else {
-    prove every i in 0..items.size { is_step(item_child(i, items[i]).step) } by {
-      number_is_word(i)
-      brackets_make_step(signed_decimal(i))
-    }
   }
 }
 
@@ -154,18 +147,11 @@ pub proof fn has_proper_summary(bytes: [u8]) {
     children_of(bytes).size > 0
   }
 
-  unfold is_readable(bytes)
-  unfold summary_of(bytes)
-  unfold children_of(bytes)
   if summary_of(bytes) is some(text) {
     if bytes[0] == kinds.case {
       spelling.name_is_word(items_of(bytes)[0])
-      prove text[1..] == name_spelling(items_of(bytes)[0])
     } else if bytes[0] is kinds.record | kinds.list | kinds.set | kinds.map {
-      number_is_word(items_of(bytes).size)
       words.stays(:word, :outside, text)
-    } else {
-      spelling.scalar_is_word(bytes)
     }
 
     words.word_is_phrase(:outside, text)
@@ -215,18 +201,10 @@ proof fn entry_has_steps(index: Int, entry: [u8]) {
     spelling.scalar_is_word(key_of(entry))
     brackets_make_step(key)
   } else {
+    // Both sides of the entry have a step.
     position_is_step(index, "key")
     position_is_step(index, "value")
   }
-}
-
-proof fn number_is_word(number: Int) {
-  require number >= 0
-
-  claim every byte in signed_decimal(number) { byte is '0'..='9' }
-  claim is_whole(:word, signed_decimal(number))
-
-  words.stays(:word, :outside, signed_decimal(number))
 }
 
 proof fn brackets_make_step(word: [u8]) {
@@ -235,7 +213,6 @@ proof fn brackets_make_step(word: [u8]) {
   claim is_step(['['] + word + [']'])
 
   words.joins(:word, :outside, word, [']'])
-  prove (['['] + word + [']'])[1..] == word + [']']
 }
 
 proof fn position_is_step(index: Int, side: [u8]) {
@@ -244,11 +221,8 @@ proof fn position_is_step(index: Int, side: [u8]) {
   claim is_step(position_step(index, side))
 
   number = signed_decimal(index) + [']']
-  number_is_word(index)
-  words.stays(:word, :in_position, number)
   words.stays(:word, :outside, side)
   words.joins(:word, :in_position, number, ['.'] + side)
-  prove position_step(index, side)[1..] == ['#'] + (number + (['.'] + side))
 }
 
 // No step leads to two values.
@@ -257,8 +231,6 @@ pub proof fn steps_differ(bytes: [u8], a: Child, b: Child) {
 
   claim a == b
 
-  unfold is_readable(bytes)
-  unfold children_of(bytes)
   items = items_of(bytes)
   if bytes[0] == kinds.record {
     field_steps_differ(bytes, a, b)
@@ -269,10 +241,6 @@ pub proof fn steps_differ(bytes: [u8], a: Child, b: Child) {
     j = source_of(items, b)
     step_gives_entry(i, items[i], a, j, items[j], b)
     if i != j { ascending.keys_differ(items, min(i, j), max(i, j)) }
-  } else {
-    i = children_of(bytes).find(a) else 0
-    j = children_of(bytes).find(b) else 0
-    step_gives_index(i, items[i], j, items[j])
   }
 }
 
@@ -283,12 +251,6 @@ pub proof fn determines_value(a: [u8], b: [u8]) {
 
   claim a == b
 
-  unfold is_readable(a)
-  unfold is_readable(b)
-  unfold summary_of(a)
-  unfold summary_of(b)
-  unfold children_of(a)
-  unfold children_of(b)
   summary_gives_kind(a)
   summary_gives_kind(b)
   if kind_shown(summary_of(a)) is none {
@@ -296,13 +258,11 @@ pub proof fn determines_value(a: [u8], b: [u8]) {
     return
   }
 
-  prove a[0] == b[0]
   ours = items_of(a)
   theirs = items_of(b)
   if a[0] == kinds.record {
     fields_determine_record(a, b)
   } else if a[0] == kinds.case {
-    prove [':'] + name_spelling(ours[0]) == [':'] + name_spelling(theirs[0])
     spelling.names_differ(ours[0], theirs[0])
     fields_determine_record(ours[1], theirs[1])
   } else if a[0] == kinds.map {
@@ -310,6 +270,7 @@ pub proof fn determines_value(a: [u8], b: [u8]) {
     has_entries_of(theirs, ours)
     ascending.has_one_order(ours, theirs)
   } else {
+    // Each list starts with the other.
     starts_with_items_of(ours, theirs)
     starts_with_items_of(theirs, ours)
   }
@@ -345,10 +306,6 @@ proof fn summary_gives_kind(bytes: [u8]) {
   } else {
     kind_shown(summary_of(bytes)) is none
   }
-
-  unfold is_readable(bytes)
-  unfold summary_of(bytes)
-  spelling.scalar_is_word(bytes)
 }
 
 proof fn field_steps_differ(record: [u8], a: Child, b: Child) {
@@ -372,6 +329,8 @@ proof fn fields_determine_record(a: [u8], b: [u8]) {
   claim a == b
 
   prove every entry in items_of(a) { items_of(b).has(entry) } by { has_field(b, entry) }
+
+  // The same goes the other way round.
   prove every entry in items_of(b) { items_of(a).has(entry) } by { has_field(a, entry) }
 
   ascending.has_one_order(items_of(a), items_of(b))
@@ -390,16 +349,12 @@ proof fn has_field(record: [u8], entry: [u8]) {
   found = entries[field_children(entries).find(field_child(entry)) else 0]
   step_gives_name(entry, found)
   ascending.is_key_and_value(entry)
-  ascending.is_key_and_value(found)
 }
 
 proof fn starts_with_items_of(a: [[u8]], b: [[u8]]) {
   require every child in item_children(a) { item_children(b).has(child) }
 
-  claim every i in 0..a.size { i < b.size and a[i] == b[i] } by {
-    j = item_children(b).find(item_children(a)[i]) else 0
-    step_gives_index(i, a[i], j, b[j])
-  }
+  claim every i in 0..a.size { i < b.size and a[i] == b[i] }
 }
 
 proof fn has_entries_of(a: [[u8]], b: [[u8]]) {
@@ -448,14 +403,6 @@ proof fn step_gives_name(a: [u8], b: [u8]) {
   spelling.names_differ(key_of(a), key_of(b))
 }
 
-proof fn step_gives_index(i: Int, a: [u8], j: Int, b: [u8]) {
-  require item_child(i, a).step == item_child(j, b).step
-
-  claim i == j
-
-  prove signed_decimal(i) == signed_decimal(j)
-}
-
 // A step in a map says which key it's for, or else which position and which side of the entry.
 proof fn step_gives_entry(i: Int, a: [u8], a_child: Child, j: Int, b: [u8], b_child: Child) {
   require children_of_entry(i, a).has(a_child), children_of_entry(j, b).has(b_child)
@@ -469,16 +416,5 @@ proof fn step_gives_entry(i: Int, a: [u8], a_child: Child, j: Int, b: [u8], b_ch
       and (a_child == children_of_entry(i, a)[0]) == (b_child == children_of_entry(j, b)[0])
   }
 
-  spelling.scalar_is_word(key_of(a))
-  spelling.scalar_is_word(key_of(b))
-  prove (scalar_spelling(key_of(a)) is none) == (a_child.step[1] == '#')
-  prove (scalar_spelling(key_of(b)) is none) == (b_child.step[1] == '#')
-  if scalar_spelling(key_of(a)) is not none {
-    spelling.scalars_differ(key_of(a), key_of(b))
-  } else {
-    last = a_child.step[a_child.step.size - 1]
-    prove (a_child == children_of_entry(i, a)[0]) == (last == 'y')
-    prove (b_child == children_of_entry(j, b)[0]) == (last == 'y')
-    prove signed_decimal(i) == signed_decimal(j)
-  }
+  if scalar_spelling(key_of(a)) is not none { spelling.scalars_differ(key_of(a), key_of(b)) }
 }

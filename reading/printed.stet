@@ -44,10 +44,8 @@ pub proof fn describes(found: [readable.Line], texts: [Text], encoding: [u8]) {
   modeled = readable.modeled(found)
   rows = modeled.map(line => print(line))
   lines.has_a_line(whole(encoding))
-  permutation_map(modeled, lines_of(whole(encoding)), line => print(line))
   prove every line in modeled { not print(line).has('\n') } by { is_one_line(encoding, line) }
   prove every i in 0..found.size { texts[i].bytes == rows[i] }
-  prove texts.join("\n") == rows.join("\n")
   splits_again(rows)
 }
 
@@ -79,14 +77,11 @@ proof fn is_shared(ours: [u8], theirs: [u8], line: Line) {
   claim lines_of(whole(theirs)).has(line)
 
   prove printed_lines(ours).has(print(line))
-  prove printed_lines(theirs).has(print(line))
 
   other = lines_of(whole(theirs))[printed_lines(theirs).find(print(line)) else 0]
   has_two_sides(ours, line)
   has_two_sides(theirs, other)
   words.has_one_end(:phrase, left_side(line), right_side(line), left_side(other), right_side(other))
-  prove line.text == other.text and without_dot(line.path) == without_dot(other.path)
-  prove line == other
 }
 
 proof fn has_two_sides(encoding: [u8], line: Line) {
@@ -115,6 +110,5 @@ proof fn splits_again(rows: [[u8]]) {
   claim rows.join("\n").parts('\n') == rows
 
   earlier = rows[..rows.size - 1]
-  parts_join(earlier.join("\n"), '\n', rows[rows.size - 1])
   if earlier.size > 0 { splits_again(earlier) }
 }

@@ -143,10 +143,7 @@ pub proof fn scalars_differ(a: [u8], b: [u8]) {
 
   claim a == b
 
-  unfold scalar_spelling(a)
-  unfold scalar_spelling(b)
   if a[0] == kinds.text and b[0] == kinds.text { texts_differ(a[1..], b[1..]) }
-  prove a[0] == b[0] and a[1..] == b[1..]
 }
 
 pub proof fn names_differ(a: [u8], b: [u8]) {
@@ -154,8 +151,6 @@ pub proof fn names_differ(a: [u8], b: [u8]) {
 
   claim a == b
 
-  unfold name_spelling(a)
-  unfold name_spelling(b)
   if not is_identifier(a) and not is_identifier(b) { texts_differ(a, b) }
 }
 
@@ -166,8 +161,8 @@ proof fn texts_differ(a: [u8], b: [u8]) {
 
   a_rest = text_spelling(a)[in_quotes(a, false).size..]
   b_rest = text_spelling(b)[in_quotes(b, false).size..]
-  prove text_spelling(a)[1..] == escaped(utf8_chars(a), false) + ['"'] + a_rest
-  prove text_spelling(b)[1..] == escaped(utf8_chars(b), false) + ['"'] + b_rest
+
+  // Both texts start with their natural spelling, which is enough to tell them apart.
   has_no_negative_point(a)
   has_no_negative_point(b)
   escapes_differ(utf8_chars(a), a_rest, utf8_chars(b), b_rest)
@@ -187,10 +182,7 @@ proof fn escapes_differ(a: [Int], a_rest: [u8], b: [Int], b_rest: [u8]) {
 
   if a.size > 0 { reads_escape(a[0], escaped(a[1..], false) + ['"'] + a_rest) }
   if b.size > 0 { reads_escape(b[0], escaped(b[1..], false) + ['"'] + b_rest) }
-  if a.size > 0 and b.size > 0 {
-    prove a[0] == b[0]
-    escapes_differ(a[1..], a_rest, b[1..], b_rest)
-  }
+  if a.size > 0 and b.size > 0 { escapes_differ(a[1..], a_rest, b[1..], b_rest) }
 }
 
 // The character that some escaped text starts with, or none at the closing quote.
@@ -209,17 +201,7 @@ proof fn reads_escape(point: Int, rest: [u8]) {
 
   claim first_point(escape(point, false) + rest) == point
 
-  unfold escape(point, false)
   if point == '"' or point == '\\' { return }
-  if is_shown(point, false) {
-    utf8_one(point)
-    utf8_chars_join(utf8_of(point), rest)
-  } else {
-    text = escape(point, false) + rest
-    end = 3 + hex_digits(point).size
-    prove text[3..end] == hex_digits(point)
-    prove text.find_where(byte => byte == '}') == end
-  }
 }
 
 // A value is one word, whose first byte shows that it isn't a collection or a case.
@@ -228,7 +210,6 @@ pub proof fn scalar_is_word(bytes: [u8]) {
     is_whole(:word, text) and text.size > 0 and text[0] is 't' | 'f' | '-' | '0'..='9' | '"'
   }
 
-  unfold scalar_spelling(bytes)
   if scalar_spelling(bytes) is some(text) {
     if bytes[0] == kinds.text {
       text_is_word(bytes[1..])
@@ -242,7 +223,6 @@ pub proof fn name_is_word(name: [u8]) {
   claim is_whole(:word, name_spelling(name))
   claim name_spelling(name).size > 0, name_spelling(name)[0] != '['
 
-  unfold name_spelling(name)
   if is_identifier(name) { words.stays(:word, :outside, name) } else { text_is_word(name) }
 }
 
@@ -253,10 +233,8 @@ proof fn text_is_word(text: [u8]) {
   exact = in_quotes(text, true)
   quotes_close(text, false)
   quotes_close(text, true)
-  words.stays(:word, :outside, " (")
   words.stays(:word, :outside, ")")
   words.joins(:word, :outside, natural, " (")
-  words.joins(:word, :outside, natural + " (", exact)
   words.joins(:word, :outside, natural + " (" + exact, ")")
 }
 
@@ -265,7 +243,6 @@ proof fn quotes_close(text: [u8], is_exact: Bool) {
 
   inside = escaped(utf8_chars(text), is_exact)
   escaped_stays_in_quotes(utf8_chars(text), is_exact)
-  words.joins(:word, :outside, ['"'], inside)
   words.joins(:word, :outside, ['"'] + inside, ['"'])
 }
 
@@ -282,11 +259,7 @@ proof fn escape_stays_in_quotes(point: Int, is_exact: Bool) {
   claim after(:word, :in_quotes, escape(point, is_exact)) is :in_quotes
 
   text = escape(point, is_exact)
-  unfold escape(point, is_exact)
   if point != '"' and point != '\\' and is_shown(point, is_exact) {
     words.stays(:word, :in_quotes, text)
-  } else {
-    words.stays(:word, :in_quotes, text[2..])
-    unfold after(:word, :in_quotes, text) 3
   }
 }

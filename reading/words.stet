@@ -95,7 +95,6 @@ proof fn cannot_go_on(unit: Unit, short: [u8], short_rest: [u8], long: [u8], lon
   claim not is_whole(unit, long)
 
   extra = long[short.size..]
-  prove long == short + extra and extra[0] == short_rest[0]
   joins(unit, :outside, short, extra)
   stays(unit, :past_end, extra[1..])
 }
