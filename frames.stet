@@ -12,6 +12,7 @@ pub spec fn unpacked(kind: u8, bytes: [u8]) -> [[u8]]? {
 
 pub fn pack(kind: u8, items: [List<u8>]) -> List<u8> {
   claim result == packed(kind, items)
+  claim result.size > 0  // This spares a caller's guard on the kind's byte.
 
   // This is only a hint, which saves growing the list.
   var room = 1
