@@ -10,6 +10,10 @@
   record, so it gives another seed.
 - **What stops an office from trying records until it likes the order?** Nothing in SPEC.md, and so
   nothing in the package. README.md tells offices to put a public random number in the record.
+- **Should every office's release have to prove that its `candidates` treats equal records alike?**
+  That would catch the mistake before any draw. But it would also make each release prove this
+  package's claims for its own types, which fails for some valid ones. So `draw` checks as it runs,
+  and README.md gives the claim for an office to add.
 
 ## Rules that must always hold
 1. Anyone who holds an equal record gets the same bytes, the same seed and the same order.
@@ -20,6 +24,8 @@
 6. No place on the ballot favors any candidate.
 7. A published draw can always be checked again: the encoding, the seed and the generator are the
    ones that README.md describes, and never change.
+8. Every candidate in a draw is in the bytes that seeded it.
+9. Two different encodings never have the same readable lines, so a dispute can always be traced.
 
 ## Other rules
 - A type's name isn't encoded, nor an integer's width or a Decimal's number of places. Renaming a
@@ -27,8 +33,11 @@
 - A field that has its default value is encoded like any other, and `decode` doesn't fill one in.
 - Text is taken byte for byte, with no trimming or Unicode normalization. `describe` follows text
   that isn't ASCII with its exact spelling, so that look-alikes can be told apart.
+- If a record holds two lists, the bytes don't say which has the candidates. The office has to
+  publish that with its record's type.
 - A list of no candidates draws an empty order.
 - `describe` lists a record's fields alphabetically, and a set or a map in its encoded order. It and
   `differences` refuse bytes that aren't canonical, and say where.
 - Nothing limits size or depth. Decoding a type that contains itself recurses as deep as the bytes
-  nest, so bytes that nest deeper than the stack allows make it panic.
+  nest, so bytes that nest deeper than the stack allows make it panic. Each readable line has
+  its whole path, so `describe`'s output grows with the square of the depth.

@@ -50,12 +50,13 @@ A record with private fields needs the line `Contest is ballot.Canonical { may r
 A float, an i128, an array, a borrow or a skipped field stops the build. So does a record that has
 its own `equals`, such as a title that ignores case: store one spelling of it instead.
 
-`candidates` has to return a list that's in the record, or a slice of one. `draw` panics unless it
-finds those candidates in the encoding, in that order.
+`candidates` has two rules, and `draw` panics if it finds one broken:
+- It returns a list that's in the record, or a slice of one, and not a constant from outside it.
+- It gives equal records equal lists. So it may look a list up in a map by its key, but can't take a
+  map's first.
 
-It also has to give equal records equal lists. So it may look a list up in a map by its key, but
-can't take a map's first. `draw` panics unless the record that it reads back from the bytes has the
-same list. To have `stet prove` and each release rule that out beforehand, put this in your program:
+A record that breaks the second rule still draws if its maps and sets were filled in their encoded
+order. To have `stet prove` and each release refuse it beforehand, put this in your program:
 
 ```stet
 pub fn equal_contests_draw_alike(a: Contest, b: Contest) -> Bool {
@@ -117,20 +118,44 @@ def draw(encoding, candidates):
 With 35 candidates or more there are more orders than seeds, so not every order can come up.
 
 ## What's proved, and what's tested
-The prover works on one type at a time, so proved.stet has sample records. These are proved for every
-value of five of them, which between them hold texts, numbers, dates, collections and variants:
+The proofs are about calls that return. That each call ends, and has enough stack, isn't proved.
+
+**Proved for any bytes:**
+- `describe` never gives two different encodings the same lines.
+- `differences` finds nothing exactly when the two encodings are the same. It lists every path whose
+  lines disagree, with what each side has there, and no others.
+- Both refuse just the bytes that aren't canonical, as reading/outline.stet defines that.
+
+**Proved for samples.** The prover works on one type at a time, so proved.stet has sample records.
+These are proved for every value of five of them, which between them hold texts, numbers, dates,
+collections and variants:
 - Two configurations have the same bytes if they're equal, and only then.
 - Decoding an encoding gives back the configuration.
 
-These are each proved for every value of one sample:
+These are proved for every value of two samples, one of which finds its list in a map:
 - The order has exactly the listed candidates, with none lost or repeated.
 - Equal configurations get the same seed and the same order.
+
+This is proved for every value of one sample:
 - A record that has the same fields in another order has the same bytes.
 
-To have them proved for your own record, claim them of it in your program, as in
-`claim ballot.decode<Contest>(ballot.encode(contest)) == contest`.
+To have them proved for your own record, claim them of it in your program, as above, or as in
+`claim ballot.decode<Contest>(ballot.encode(contest)) == contest`. Those proofs don't go through for
+a type that contains both itself and a map or a set, since the prover can't follow its `==`.
 
-**Checked on every call:** `decode` encodes what it has read, and refuses bytes that differ.
+**Checked when your program is built:** that the record holds none of the things that stop the
+build. test/refused.sh tries each of them.
 
-**Only tested:** that the bytes, the seed and the generator are the ones described above, that no
-place favors a candidate, and all of `describe` and `differences`.
+**Checked on every call:**
+- `decode` encodes what it has read, and refuses bytes that differ.
+- `draw` finds the candidates in the encoding, in their listed order.
+- If the record holds a map or a set, `draw` reads it back from its bytes, and checks that it lists
+  the same candidates. So of two equal records, one may be refused, but they can't draw differently.
+
+**Only tested:**
+- That the bytes, the seed and the generator are the ones described above. test/observer.py repeats
+  draws from the table and the Python on this page.
+- That no place favors a candidate.
+- That `draw`'s checks pass for a record that keeps the rules.
+- That `describe` and `differences` accept all that `encode` writes, the order of their lines, the
+  path in a refusal, and how a difference is printed.
