@@ -141,7 +141,8 @@ This is proved for every value of one sample:
 
 To have them proved for your own record, claim them of it in your program, as above, or as in
 `claim ballot.decode<Contest>(ballot.encode(contest)) == contest`. Those proofs don't go through for
-a type that contains both itself and a map or a set, since the prover can't follow its `==`.
+a type that contains both itself and a map or a set, since the prover can't follow its `==`. A
+program that draws or decodes such a type builds, but can only be released if it has no claims.
 
 **Checked when your program is built:** that the record holds none of the things that stop the
 build. test/refused.sh tries each of them.
