@@ -144,3 +144,12 @@ is_refused run "the candidates aren't in the encoding"
 
 contest_listing favored 'const favored: List<Text> = ["B", "A"]'
 is_refused run "the candidates aren't in the encoding"
+
+# A type that wrote its own bytes would give a seed that no observer could work out from README.md.
+contest_with Ward "data Ward { is_urban: Bool }
+Ward is ballot.Canonical {
+  spec fn form(self) -> [u8] { [if @is_urban { 'U' } else { 'R' }] }
+  fn to_form(self) -> List<u8> { [if @is_urban { 'U' } else { 'R' }] }
+  fn from_form(bytes: [u8]) -> Ward? { Ward { is_urban: bytes == \"U\" } }
+}"
+is_refused build "This member is \`internal\`"
