@@ -146,10 +146,14 @@ contest_listing favored 'const favored: List<Text> = ["B", "A"]'
 is_refused run "the candidates aren't in the encoding"
 
 # A type that wrote its own bytes would give a seed that no observer could work out from README.md.
-contest_with Ward "data Ward { is_urban: Bool }
+# That goes for every shape of type, and for one that has no form without such a line.
+for ward in 'data Ward { number: Int }' 'type Ward { number: Int }' 'type Ward = urban | rural' \
+  'type Ward = distinct Int' 'type Ward = Int where it > 0' 'type Ward = distinct F64'; do
+  contest_with Ward "$ward
 Ward is ballot.Canonical {
-  spec fn form(self) -> [u8] { [if @is_urban { 'U' } else { 'R' }] }
-  fn to_form(self) -> List<u8> { [if @is_urban { 'U' } else { 'R' }] }
-  fn from_form(bytes: [u8]) -> Ward? { Ward { is_urban: bytes == \"U\" } }
+  spec fn form(self) -> [u8] { ['W'] }
+  fn to_form(self) -> List<u8> { ['W'] }
+  fn from_form(bytes: [u8]) -> Ward? { none }
 }"
-is_refused build "This member is \`internal\`"
+  is_refused build "This member is \`internal\`"
+done
