@@ -49,6 +49,7 @@ optionals, tuples, variants, refined and distinct types, and other records, such
 A record with private fields needs the line `Contest is ballot.Canonical { may read, build }`.
 A float, an i128, an array, a borrow or a skipped field stops the build. So does a record that has
 its own `equals`, such as a title that ignores case: store one spelling of it instead.
+No type can choose its own bytes, so a line for `Canonical` that has functions stops the build too.
 
 `candidates` has two rules, and `draw` panics if it finds one broken:
 - It returns a list that's in the record, or a slice of one, and not a constant from outside it.

@@ -3,20 +3,20 @@
 part of ballot
 
 // A type that can be a configuration, or a part of one. Your own records meet it without a line,
-// if their fields are public.
+// if their fields are public. The members are internal, so that no type can choose its own bytes.
 pub trait Canonical: Equal + Owned reads, builds {
   // The one sequence of bytes that stands for this value.
-  spec form(self) -> [u8]
+  internal spec form(self) -> [u8]
 
   // Equal values have the same form, even where their items were added in different orders.
-  to_form(self) -> List<u8> uses nothing
+  internal to_form(self) -> List<u8> uses nothing
     claim result == @form()
     claim every other: Self {
       if self == other { result == other.form() }
     }
 
   // This may accept other bytes too, which `decode` then refuses.
-  from_form(bytes: [u8]) -> Self? uses nothing
+  internal from_form(bytes: [u8]) -> Self? uses nothing
     claim every value: Self {
       if bytes == value.form() { result is some(found) and found == value }
     }
