@@ -157,3 +157,27 @@ Ward is ballot.Canonical {
 }"
   is_refused build "This member is \`internal\`"
 done
+
+# Writes a program that passes ballot.$1 a Contest whose wards have to be listed from lowest to
+# highest, and are $2. Sets are encoded in the order of their bytes, which has 10 before 2.
+contest_in_wards() {
+  cat > "$folder/main.stet" <<END
+import ballot { Configuration }
+
+data Contest { names: List<Text>, wards: Set<Int> } where wards.keys().is_sorted()
+
+Contest is Configuration {
+  fn candidates(self) -> [Text] { @names }
+}
+
+fn main() { _ = ballot.$1(Contest { names: ["A"], wards: Set.of([$2]) }) }
+END
+}
+
+for call in encode draw; do
+  contest_in_wards $call '2, 3'
+  passes run
+
+  contest_in_wards $call '2, 10'
+  is_refused run "a type's rule can't depend on a map's or a set's order"
+done
