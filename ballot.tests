@@ -1,3 +1,5 @@
+import sim
+import tasks
 import time
 
 data Seats { open: Int, total: Int } where open <= total
@@ -326,4 +328,40 @@ test "whatever is encoded can be described" (
   offsets: Offsets,
 ) {
   expect describe(encode((rules, schedule, widths, offsets))) succeeds
+}
+
+// Each of these has a rule that can tell equal values apart, in another kind of place.
+type AscendingSet = Set<u8> where it.keys().is_sorted()
+type DescendingMap = Map<u8, Bool> where it.keys().reversed().is_sorted()
+data AscendingField { wards: Set<u8> } where wards.keys().is_sorted()
+type AscendingCase = at_large | by_ward(List<AscendingField?>)
+data Holding<T: Owned> { names: List<Text>, held: T }
+
+Holding<T: Canonical + Copy> is Configuration {
+  fn candidates(self) -> [Text] { @names }
+}
+
+// Returns false if `encode` and `draw` both refuse a value. Otherwise its bytes have to read back.
+fn is_published<T: Canonical + Copy>(take held: T) -> Bool {
+  contest = Holding { names: ["A", "B"], held }
+  encoding = tasks.isolated(() => some(encode(contest))) catch _ { none }
+  drawn = tasks.isolated(() => some(draw(contest).encoding)) catch _ { none }
+  if encoding is some(bytes) { expect decode<Holding<T>>(bytes) == contest }
+  expect drawn == encoding
+  encoding is not none
+}
+
+test "whatever is encoded reads back, even if its rule depends on an order" (numbers: Set<u8>) {
+  sim.allow_panics(8)
+  wards = numbers.keys().sorted()
+  field = AscendingField { wards: Set.of(wards) }
+
+  // A set of numbers is read back in the order of their digits, and a map's shorter keys come
+  // first.
+  is_set_kept = wards.map(ward => "{ward}").is_sorted()
+  expect is_published<AscendingSet>(Set.of(wards)) == is_set_kept
+  expect is_published(field) == is_set_kept
+  expect is_published(AscendingCase.by_ward([some(field)])) == is_set_kept
+  expect is_published<DescendingMap>(Map.of(wards.reversed(), ward => (ward, true)))
+    == (wards.size < 2)
 }
