@@ -51,6 +51,10 @@ A float, an i128, an array, a borrow or a skipped field stops the build. So does
 its own `equals`, such as a title that ignores case: store one spelling of it instead.
 No type can choose its own bytes, so a line for `Canonical` that has functions stops the build too.
 
+A map or a set is decoded in its encoded order, so a `where` can't ask for another, as
+`where wards.keys().is_sorted()` does. `encode` and `draw` panic if the bytes wouldn't decode. Use a
+list where the order matters.
+
 `candidates` has two rules, and `draw` panics if it finds one broken:
 - It returns a list that's in the record, or a slice of one, and not a constant from outside it.
 - It gives equal records equal lists. So it may look a list up in a map by its key, but can't take a
@@ -151,13 +155,14 @@ build. test/refused.sh tries each of them.
 **Checked on every call:**
 - `decode` encodes what it has read, and refuses bytes that differ.
 - `draw` finds the candidates in the encoding, in their listed order.
-- If the record holds a map or a set, `draw` reads it back from its bytes, and checks that it lists
-  the same candidates. So of two equal records, one may be refused, but they can't draw differently.
+- If the record holds a map or a set, `encode` and `draw` read it back from its bytes. `draw` checks
+  that it lists the same candidates. So of two equal records, one may be refused, but they can't
+  draw differently.
 
 **Only tested:**
 - That the bytes, the seed and the generator are the ones described above. test/observer.py repeats
   draws from the table and the Python on this page.
 - That no place favors a candidate.
-- That `draw`'s checks pass for a record that keeps the rules.
+- That `encode`'s and `draw`'s checks pass for a record that keeps the rules.
 - That `describe` and `differences` accept all that `encode` writes, the order of their lines, the
   path in a refusal, and how a difference is printed.

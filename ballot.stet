@@ -55,8 +55,8 @@ Difference is Shown {
   }
 }
 
-// Draws the order of a configuration's candidates. It panics if `candidates` breaks its rules,
-// since an observer couldn't repeat that draw.
+// Draws the order of a configuration's candidates. It panics where `encode` does, and if
+// `candidates` breaks its rules, since an observer couldn't repeat that draw.
 pub fn draw<T: Configuration>(configuration: T) -> Draw<T.Candidate> {
   // No candidate is lost, repeated or added.
   claim is_permutation(result.order, configuration.candidates())
@@ -81,7 +81,7 @@ pub fn draw<T: Configuration>(configuration: T) -> Draw<T.Candidate> {
     }
   }
 
-  encoding = encode(configuration)
+  encoding = configuration.to_form()
   if not has_items(encoding, configuration.candidates()) {
     panic(
       "the candidates aren't in the encoding: `candidates` has to return a list that's in the record"
@@ -108,10 +108,18 @@ fn has_items<T: Canonical>(encoding: [u8], items: [T]) -> Bool {
 // If every draw passes this, then equal configurations never get different orders.
 fn is_repeatable<T: Configuration>(configuration: T, encoding: [u8]) -> Bool {
   if holds_map_or_set<T> {
-    T.from_form(encoding) is some(decoded) and decoded.candidates() == configuration.candidates()
+    read_back<T>(encoding).candidates() == configuration.candidates()
   } else {
     true
   }
+}
+
+// Returns what an observer decodes from a configuration's own bytes. Its maps and sets are filled
+// in their encoded order, which a `where` that looks at that order may not allow.
+fn read_back<T: Canonical>(encoding: [u8]) -> T {
+  T.from_form(encoding) else panic(
+    "these bytes wouldn't decode: a type's rule can't depend on a map's or a set's order"
+  )
 }
 
 // Returns the first 16 bytes of an encoding's SHA-256 digest, as a big-endian number.
@@ -120,14 +128,17 @@ pub fn seed_of(encoding: [u8]) -> U128 {
   U128 { high: digest.load_be64(0), low: digest.load_be64(8) }
 }
 
-// Returns a configuration's canonical bytes.
+// Returns a configuration's canonical bytes. It panics if one of the configuration's own rules
+// would stop them from being decoded.
 pub fn encode<T: Canonical>(configuration: T) -> List<u8> {
   claim result == configuration.form()
   claim every other: T {
     if configuration == other { result == other.form() }
   }
 
-  configuration.to_form()
+  encoding = configuration.to_form()
+  if holds_map_or_set<T> { _ = read_back<T>(encoding) }
+  encoding
 }
 
 // Returns the configuration that these bytes are the encoding of.
