@@ -10,6 +10,13 @@
   record, so it gives another seed.
 - **What stops an office from trying records until it likes the order?** Nothing in SPEC.md, and so
   nothing in the package. README.md tells offices to put a public random number in the record.
+- **Should the bytes say which list is drawn?** They don't, and `candidates` may return any slice of
+  any list, such as one without those who withdrew. So it can leave someone out, or be changed once
+  the seed is known, and only its source shows that. Requiring a whole list in a field of a fixed
+  name would stop both, but would limit the office's design. README.md says to publish the function.
+- **Should a Decimal's places, and the unit of a time, be in the bytes?** Each is a bare integer, so
+  `describe` shows 12.50 as 1250, and a type with three places decodes that as 1.250. Adding them
+  would change the seed of every record that has one, against rule 7.
 - **Should every office's release have to prove that its `candidates` treats equal records alike?**
   That would catch the mistake before any draw. But it would also make each release prove this
   package's claims for its own types, which fails for some valid ones. So `draw` checks as it runs,
@@ -33,8 +40,6 @@
 - A field that has its default value is encoded like any other, and `decode` doesn't fill one in.
 - Text is taken byte for byte, with no trimming or Unicode normalization. `describe` follows text
   that isn't ASCII with its exact spelling, so that look-alikes can be told apart.
-- If a record holds two lists, the bytes don't say which has the candidates. The office has to
-  publish that with its record's type.
 - A list of no candidates draws an empty order.
 - `describe` lists a record's fields alphabetically, and a set or a map in its encoded order. It and
   `differences` refuse bytes that aren't canonical, and say where.

@@ -42,6 +42,7 @@ demo/main.stet has a draw and a dispute. Build it with `stet build demo/main.ste
 
 **Whoever writes the record can try variations until they like the order.** So publish the record
 first, and leave one field, such as `lottery` above, for a public random number that comes later.
+Publish its type and its `candidates` function with it, since the bytes don't say which list is drawn.
 
 ## What a record can hold
 Text, Char, Bool, integers of up to 64 bits, Decimals, Moments, Durations, lists, sets, maps,
@@ -57,6 +58,7 @@ list where the order matters.
 
 `candidates` has two rules, and `draw` panics if it finds one broken:
 - It returns a list that's in the record, or a slice of one, and not a constant from outside it.
+  `draw` only looks for the list's bytes, so it misses a constant that matches some part of the record.
 - It gives equal records equal lists. So it may look a list up in a map by its key, but can't take a
   map's first.
 
@@ -89,9 +91,9 @@ bytes, before they're framed.
 | Case, optional | `c` | A frame for the case's name, and a frame for a record of its values |
 
 A name is plain UTF-8, with no letter before it. A value that has no name goes by its position: `0`,
-`1` and so on. An optional's cases are `none` and `some`. A refined or distinct type is the value in
-it. A Decimal is the integer that counts its last place, a Duration its microseconds, and a Moment
-the microseconds since 1970 in UTC.
+`1` and so on. An optional's cases are `none` and `some`. A refined or distinct type, a Box or a Frozen
+is the value in it. A Decimal is the integer that counts its last place, a Duration its microseconds,
+and a Moment the microseconds since 1970 in UTC.
 
 **The seed and the order.** The seed is the first 16 bytes of the encoding's SHA-256 digest. It's
 the starting state of PCG-DXSM, the generator that Go's `math/rand/v2` calls `NewPCG`, which drives
@@ -138,7 +140,7 @@ collections and variants:
 - Decoding an encoding gives back the configuration.
 
 These are proved for every value of two samples, one of which finds its list in a map:
-- The order has exactly the listed candidates, with none lost or repeated.
+- The order has exactly the candidates that `candidates` returns, with none lost or repeated.
 - Equal configurations get the same seed and the same order.
 
 This is proved for every value of one sample:
@@ -146,15 +148,15 @@ This is proved for every value of one sample:
 
 To have them proved for your own record, claim them of it in your program, as above, or as in
 `claim ballot.decode<Contest>(ballot.encode(contest)) == contest`. Those proofs don't go through for
-a type that contains both itself and a map or a set, since the prover can't follow its `==`. A
-program that draws or decodes such a type builds, but can only be released if it has no claims.
+a type that contains both itself and a map or a set, which the prover can't follow. A program that
+gives this package such a type builds, but can only be released if it has no claims.
 
 **Checked when your program is built:** that the record holds none of the things that stop the
 build. test/refused.sh tries each of them.
 
 **Checked on every call:**
 - `decode` encodes what it has read, and refuses bytes that differ.
-- `draw` finds the candidates in the encoding, in their listed order.
+- `draw` finds the candidates' bytes somewhere in the encoding, in their listed order.
 - If the record holds a map or a set, `encode` and `draw` read it back from its bytes. `draw` checks
   that it lists the same candidates. So of two equal records, one may be refused, but they can't
   draw differently.

@@ -29,7 +29,8 @@ pub trait Configuration: Canonical {
   type Candidate: Canonical + Copy
 
   // This has to be a list in the record, or a slice of one. It also has to give equal records equal
-  // lists, so it can't depend on the order in which a map or a set was filled. `draw` checks both.
+  // lists, so it can't depend on the order in which a map or a set was filled. `draw` checks the
+  // second rule, but of the first only that the list's bytes are somewhere in the encoding.
   candidates(self) -> [Self.Candidate] uses nothing
 }
 
@@ -65,7 +66,7 @@ pub fn draw<T: Configuration>(configuration: T) -> Draw<T.Candidate> {
   claim result.encoding == configuration.form(), result.seed == seed_of(result.encoding)
   claim identical(result.order, generator.shuffled(configuration.candidates(), result.seed))
 
-  // The list is in those bytes, so it can't be changed once the seed is known.
+  // The list's bytes are among those. That doesn't say that they're a whole list, or which one.
   claim result.encoding.contains(
     frames.packed(kinds.list, forms_of(configuration.candidates()))[1..]
   )
