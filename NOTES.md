@@ -1,6 +1,11 @@
 # Notes
 
 ## Open questions
+- **Should there be a limit on depth, or on the size of the readable form?** There's none, because
+  SPEC.md says that any record decodes and prints, and a limit would refuse some. But each line
+  repeats its whole path, so with one long map key, 160 KB of bytes print as 640 MB. For a type that
+  contains itself, 3 MB of nesting take 25 s to decode, and 24 MB overflow the stack. README.md
+  shows observers how to set limits of their own. Built-in ones would protect those who don't.
 - **Should the package apply rotation rules?** SPEC.md lists them as a part of the record, and
   doesn't say what one means. They're encoded like any other field, so they change the seed. The
   package draws one order, and rotating it is left to the office.
@@ -43,6 +48,3 @@
 - A list of no candidates draws an empty order.
 - `describe` lists a record's fields alphabetically, and a set or a map in its encoded order. It and
   `differences` refuse bytes that aren't canonical, and say where.
-- Nothing limits size or depth. Decoding a type that contains itself recurses as deep as the bytes
-  nest, so bytes that nest deeper than the stack allows make it panic. Each readable line has
-  its whole path, so `describe`'s output grows with the square of the depth.

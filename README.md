@@ -44,6 +44,15 @@ demo/main.stet has a draw and a dispute. Build it with `stet build demo/main.ste
 first, and leave one field, such as `lottery` above, for a public random number that comes later.
 Publish its type and its `candidates` function with it, since the bytes don't say which list is drawn.
 
+**Bytes from a stranger can be made costly to read.** A megabyte can have gigabytes of readable
+lines, and deep nesting can make `decode` slow, or panic, for a type that contains itself. The
+package sets no limits, so put your own around `decode`, `describe` and `differences`:
+
+```stet
+limits = tasks.Limits { cpu: :total(2s), memory: 256 << 20 }
+lines = tasks.isolated(limits: limits, () => ballot.describe(bytes))
+```
+
 ## What a record can hold
 Text, Char, Bool, integers of up to 64 bits, Decimals, Moments, Durations, lists, sets, maps,
 optionals, tuples, variants, refined and distinct types, and other records, such as `time.Date`.
@@ -165,6 +174,7 @@ build. test/refused.sh tries each of them.
 - That the bytes, the seed and the generator are the ones described above. test/observer.py repeats
   draws from the table and the Python on this page.
 - That no place favors a candidate.
+- That the limits above stop costly bytes. test/hostile.stet tries them.
 - That `encode`'s and `draw`'s checks pass for a record that keeps the rules.
 - That `describe` and `differences` accept all that `encode` writes, the order of their lines, the
   path in a refusal, and how a difference is printed.

@@ -1,0 +1,52 @@
+// Gives the package bytes that are made to be costly, under the limits that README.md suggests, and
+// expects the program to outlive each.
+
+import ballot
+import tasks
+
+type Plan = fixed | in_turn(List<Plan>)
+
+const limits = tasks.Limits { cpu: :total(2s), memory: 256 << 20 }
+
+fn main() {
+  honest = nested_plan(100)
+  check(not is_stopped(() => { _ = ballot.decode<Plan>(honest) }), "an honest plan decodes")
+  check(not is_stopped(() => { _ = ballot.describe(honest) }), "an honest plan is described")
+
+  deep = nested_plan(500_000)
+  check(is_stopped(() => { _ = ballot.decode<Plan>(deep) }), "decoding a deep plan is stopped")
+  check(is_stopped(() => { _ = ballot.describe(deep) }), "describing a deep plan is stopped")
+
+  // This is a megabyte, and each of its lines would repeat the key.
+  wide = ballot.encode(Map.of_pairs([("k".repeat(500_000), List.filled(50_000, true))]))
+  check(is_stopped(() => { _ = ballot.differences(honest, wide) }), "a long key is stopped")
+}
+
+fn is_stopped<E: Copy>(work: concurrent fn() fails E) -> Bool fails E {
+  tasks.isolated(limits: limits, work) catch tasks.StopReport(_) { return true }
+  false
+}
+
+// Returns the bytes of a plan that's this deep, which `encode` would need as much stack to write.
+fn nested_plan(depth: Size) -> List<u8> {
+  innermost = ballot.encode(Plan.fixed)
+  var bytes = List<u8>()
+  for level in reverse 0..depth {
+    inner = u64(innermost.size + 60 * level)
+    for (start, size) in [
+      ("c\0\0\0\0\0\0\0\x07in_turn", inner + 36),
+      ("r", inner + 27),
+      ("e\0\0\0\0\0\0\0\x010", inner + 9),
+      ("l", inner),
+    ] {
+      bytes.extend(start)
+      bytes.put_be64(size)
+    }
+  }
+
+  bytes + innermost
+}
+
+fn check(holds: Bool, what: Str) {
+  if not holds { panic("expected that {what}") }
+}
