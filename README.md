@@ -42,7 +42,7 @@ demo/main.stet has a draw and a dispute. Build it with `stet build demo/main.ste
 
 **Whoever writes the record can try variations until they like the order.** So publish the record
 first, and leave one field, such as `lottery` above, for a public random number that comes later.
-Publish its type and its `candidates` function with it, since the bytes don't say which list is drawn.
+Publish its type and its `candidates` function too, since the bytes don't say which list is drawn.
 
 **Bytes from a stranger can be made costly to read.** A megabyte can have gigabytes of readable
 lines, and deep nesting can make `decode` slow, or panic, for a type that contains itself. The
@@ -67,7 +67,7 @@ list where the order matters.
 
 `candidates` has two rules, and `draw` panics if it finds one broken:
 - It returns a list that's in the record, or a slice of one, and not a constant from outside it.
-  `draw` only looks for the list's bytes, so it misses a constant that matches some part of the record.
+  `draw` only looks for the list's bytes, so it misses a constant that matches part of the record.
 - It gives equal records equal lists. So it may look a list up in a map by its key, but can't take a
   map's first.
 
@@ -100,9 +100,9 @@ bytes, before they're framed.
 | Case, optional | `c` | A frame for the case's name, and a frame for a record of its values |
 
 A name is plain UTF-8, with no letter before it. A value that has no name goes by its position: `0`,
-`1` and so on. An optional's cases are `none` and `some`. A refined or distinct type, a Box or a Frozen
-is the value in it. A Decimal is the integer that counts its last place, a Duration its microseconds,
-and a Moment the microseconds since 1970 in UTC.
+`1` and so on. An optional's cases are `none` and `some`. A refined or distinct type, a Box or a
+Frozen is the value in it. A Decimal is the integer that counts its last place, a Duration its
+microseconds, and a Moment the microseconds since 1970 in UTC.
 
 **The seed and the order.** The seed is the first 16 bytes of the encoding's SHA-256 digest. It's
 the starting state of PCG-DXSM, the generator that Go's `math/rand/v2` calls `NewPCG`, which drives
