@@ -1,3 +1,4 @@
+import runtime
 import sim
 import tasks
 import time
@@ -364,4 +365,121 @@ test "whatever is encoded reads back, even if its rule depends on an order" (num
   expect is_published(AscendingCase.by_ward([some(field)])) == is_set_kept
   expect is_published<DescendingMap>(Map.of(wards.reversed(), ward => (ward, true)))
     == (wards.size < 2)
+}
+
+// Returns a draw as README.md's example prints it.
+fn printed_draw<T: Configuration of Text>(contest: T) -> Text {
+  drawn = draw(contest)
+  "{drawn.seed.hex(32)}: {drawn.order.join(", ")}"
+}
+
+// Returns whether `draw` panics. If it does, it has to blame the list of candidates.
+fn is_refused<T: Configuration + Copy>(take contest: T) -> Bool {
+  sim.allow_panics(1)
+  tasks.isolated(() => { _ = draw(contest) }) catch _ {
+    expect runtime.last_stop() is some(stop)
+      and stop.message.starts_with("the candidates aren't in the encoding")
+    return true
+  }
+
+  false
+}
+
+// README.md's record. Each type that wraps it has the same bytes, and a slip in its `candidates`.
+data Race { title: Text, district: Text, candidates: List<Text>, lottery: List<Int> }
+type WithoutFirst = distinct Race
+type WithoutLast = distinct Race
+type WithoutAny = distinct Race
+type TitleOnly = distinct Race
+type AdaAndBen = distinct Race
+type ZedOnly = distinct Race
+
+const title_only: List<Text> = ["Mayor"]
+const ada_and_ben: List<Text> = ["Ada", "Ben"]
+const zed_only: List<Text> = ["Zed"]
+
+Race is Configuration {
+  fn candidates(self) -> [Text] { @candidates }
+}
+
+WithoutFirst is Configuration {
+  fn candidates(self) -> [Text] { @value.candidates[1..] }
+}
+
+WithoutLast is Configuration {
+  fn candidates(self) -> [Text] { @value.candidates[..2] }
+}
+
+WithoutAny is Configuration {
+  fn candidates(self) -> [Text] { @value.candidates[..0] }
+}
+
+TitleOnly is Configuration {
+  fn candidates(self) -> [Text] { title_only }
+}
+
+AdaAndBen is Configuration {
+  fn candidates(self) -> [Text] { ada_and_ben }
+}
+
+ZedOnly is Configuration {
+  fn candidates(self) -> [Text] { zed_only }
+}
+
+fn race() -> Race {
+  Race {
+    title: "Mayor",
+    district: "Riverside",
+    candidates: ["Ada", "Ben", "Cleo"],
+    lottery: [4, 17, 31],
+  }
+}
+
+test "README.md's example has its published draw, and so does one with no candidates" {
+  expect printed_draw(race()) == "499cbd7e4fd037c2ba36f0b7057d4c6a: Ben, Ada, Cleo"
+  expect printed_draw(Race { ..race(), candidates: [] }) == "e6cd2d0fc9fe654b8fcc961fed742c2d: "
+}
+
+test "part of a list isn't drawn" {
+  expect is_refused(WithoutFirst(race()))
+  expect is_refused(WithoutLast(race()))
+  expect is_refused(WithoutAny(race()))
+  expect is_refused(AdaAndBen(race()))
+}
+
+data SetOfNames { names: Set<Text> }
+
+SetOfNames is Configuration {
+  fn candidates(self) -> [Text] { ada_and_ben }
+}
+
+test "nor is a single field, a text that spells a list's bytes, or a set" {
+  expect is_refused(TitleOnly(race()))
+
+  title = "\0\0\0\0\0\0\0\x0dl\0\0\0\0\0\0\0\x04tZed"
+  expect is_refused(ZedOnly(Race { ..race(), title }))
+  expect is_refused(SetOfNames { names: Set.of(ada_and_ben) })
+}
+
+test "a mistyped key doesn't draw an empty ballot" {
+  var lists = Map<Text, List<Text>>()
+  lists.put("Mayor", ["Ada", "Ben", "Cleo"])
+  lists.put("Clerk", ["Dev", "Eve"])
+  expect printed_draw(ByOffice { office: "Mayor", lists })
+    == "8b4143a6fc189c385edc013341e5c422: Ada, Cleo, Ben"
+  expect is_refused(ByOffice { office: "mayor", lists })
+}
+
+data Withdrawals { title: Text, candidates: List<Text>, withdrawn: List<Text> }
+
+Withdrawals is Configuration {
+  fn candidates(self) -> [Text] { @candidates }
+}
+
+test "those who withdrew can be kept in a list of their own" {
+  expect printed_draw(Withdrawals {
+    title: "Mayor",
+    candidates: ["Ben", "Cleo"],
+    withdrawn: ["Ada"],
+  }) == "75af0284ba622f9b2a929062848a0172: Cleo, Ben"
 }
