@@ -16,6 +16,7 @@ part forms/sets, forms/maps
 import sha256
 import type_parts
 import u128 { U128 }
+import ./contents
 import ./fields
 import ./frames
 import ./generator
@@ -66,7 +67,12 @@ pub fn draw<T: Configuration>(configuration: T) -> Draw<T.Candidate> {
   claim result.encoding == configuration.form(), result.seed == seed_of(result.encoding)
   claim identical(result.order, generator.shuffled(configuration.candidates(), result.seed))
 
-  // The list's bytes are among those. That doesn't say that they're a whole list, or which one.
+  // The candidates are one whole list in those bytes. That doesn't say which one.
+  claim contents.holds(
+    result.encoding,
+    frames.packed(kinds.list, forms_of(configuration.candidates())),
+  )
+
   claim result.encoding.contains(
     frames.packed(kinds.list, forms_of(configuration.candidates()))[1..]
   )

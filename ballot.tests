@@ -483,3 +483,49 @@ test "those who withdrew can be kept in a list of their own" {
     withdrawn: ["Ada"],
   }) == "75af0284ba622f9b2a929062848a0172: Cleo, Ben"
 }
+
+// Every kind of place where a list can be, or can seem to be. The name `l` is spelled as an empty
+// list is.
+type Place =
+  | l
+  | single(l: Bool)
+  | list(List<Bool>)
+  | set(Set<Bool>)
+  | pair((Bool, Bool))
+  | lists(Set<List<Bool>>)
+  | keyed(Map<List<Bool>, Place>)
+  | named(Map<Bool, Place>)
+  | maybe(Box<Place>?)
+  | several(List<Place>)
+
+fn Place.has(self, wanted: [Bool]) -> Bool {
+  match self {
+    :l | :single(_) | :set(_) | :pair(_) => false
+    :list(list) => list == wanted
+    :lists(lists) => lists.any(list => list == wanted)
+    :keyed(places) => places.any((key, place) => key == wanted or place.has(wanted))
+    :named(places) => places.any((_, place) => place.has(wanted))
+    :maybe(inner) => inner is some(place) and place.has(wanted)
+    :several(places) =>
+      (places.is_empty() and wanted.is_empty()) or places.any(place => place.has(wanted))
+  }
+}
+
+// Every list of up to three items, so that a record can offer one whether or not it holds it.
+const offers: List<List<Bool>> =
+  List.filled_by(15, n => (n + 1).to_radix(2, 1).bytes[1..].map(digit => digit == '1'))
+
+data Offering { offer: Size, spelled: Text, place: Place }
+
+Offering is Configuration {
+  fn candidates(self) -> [Bool] { offers[@offer] }
+}
+
+test "a list is drawn exactly if the record holds the whole of it" (place: Place) {
+  sim.allow_panics(offers.size)
+  for offer, wanted in offers {
+    contest = Offering { offer, spelled: encode(wanted).utf8_lossy(), place }
+    order = tasks.isolated(() => some(draw(contest).order.sorted())) catch _ { none }
+    expect order == if place.has(wanted) { some(wanted.sorted()) } else { none }
+  }
+}
