@@ -15,10 +15,6 @@
   record, so it gives another seed.
 - **What stops an office from trying records until it likes the order?** Nothing in SPEC.md, and so
   nothing in the package. README.md tells offices to put a public random number in the record.
-- **Should the bytes say which list is drawn?** They don't, and `candidates` may return any slice of
-  any list, such as one without those who withdrew. So it can leave someone out, or be changed once
-  the seed is known, and only its source shows that. Requiring a whole list in a field of a fixed
-  name would stop both, but would limit the office's design. README.md says to publish the function.
 - **Should a Decimal's places, and the unit of a time, be in the bytes?** Each is a bare integer, so
   `describe` shows 12.50 as 1250, and a type with three places decodes that as 1.250. Adding them
   would change the seed of every record that has one, against rule 7.
@@ -36,7 +32,7 @@
 6. No place on the ballot favors any candidate.
 7. A published draw can always be checked again: the encoding, the seed and the generator are the
    ones that README.md describes, and never change.
-8. Every candidate in a draw is in the bytes that seeded it.
+8. Every drawn order has exactly the entries of one whole list in the published record.
 9. Two different encodings never have the same readable lines, so a dispute can always be traced.
 
 ## Other rules
@@ -45,6 +41,7 @@
 - A field that has its default value is encoded like any other, and `decode` doesn't fill one in.
 - Text is taken byte for byte, with no trimming or Unicode normalization. `describe` follows text
   that isn't ASCII with its exact spelling, so that look-alikes can be told apart.
-- A list of no candidates draws an empty order.
+- `draw` compares lists by their bytes, so a list of Chars matches the same list of Texts. A list
+  that's a map's key or a set's item counts as one that the record holds.
 - `describe` lists a record's fields alphabetically, and a set or a map in its encoded order. It and
   `differences` refuse bytes that aren't canonical, and say where.

@@ -66,10 +66,16 @@ A map or a set is decoded in its encoded order, so a `where` can't ask for anoth
 list where the order matters.
 
 `candidates` has two rules, and `draw` panics if it finds one broken:
-- It returns a list that's in the record, or a slice of one, and not a constant from outside it.
-  `draw` only looks for the list's bytes, so it misses a constant that matches part of the record.
+- It returns, item for item, one whole list that the record holds. That list can have any name and
+  lie at any depth, in a map or a case too. Part of a list doesn't count, and nor does a set or a
+  single field. So keep those who withdrew in a list of their own.
 - It gives equal records equal lists. So it may look a list up in a map by its key, but can't take a
   map's first.
+
+**Where a record holds several lists, your function still chooses among them,** and `draw` can't
+tell whether it chose the right one. An empty order is drawn only if the record holds an empty list,
+but any will do. So if nobody has withdrawn, a mistyped key with `else []` draws an empty ballot.
+Write `else panic("…")` there instead.
 
 A record that breaks the second rule still draws if its maps and sets were filled in their encoded
 order. To have `stet prove` and each release refuse it beforehand, put this in your program:
@@ -141,6 +147,8 @@ The proofs are about calls that return. That each call ends, and has enough stac
 - `differences` finds nothing exactly when the two encodings are the same. It lists every path whose
   lines disagree, with what each side has there, and no others.
 - Both refuse just the bytes that aren't canonical, as reading/outline.stet defines that.
+- `draw`'s search finds a list exactly when it's a whole value in the bytes, as that file divides
+  them up.
 
 **Proved for samples.** The prover works on one type at a time, so proved.stet has sample records.
 These are proved for every value of five of them, which between them hold texts, numbers, dates,
@@ -165,7 +173,7 @@ build. test/refused.sh tries each of them.
 
 **Checked on every call:**
 - `decode` encodes what it has read, and refuses bytes that differ.
-- `draw` finds the candidates' bytes somewhere in the encoding, in their listed order.
+- `draw` finds the candidates in the encoding as one whole list, in their listed order.
 - If the record holds a map or a set, `encode` and `draw` read it back from its bytes. `draw` checks
   that it lists the same candidates. So of two equal records, one may be refused, but they can't
   draw differently.
@@ -175,6 +183,7 @@ build. test/refused.sh tries each of them.
   draws from the table and the Python on this page.
 - That no place favors a candidate.
 - That the limits above stop costly bytes. test/hostile.stet tries them.
+- That the lists in the bytes are just those in the record, wherever they lie.
 - That `encode`'s and `draw`'s checks pass for a record that keeps the rules.
 - That `describe` and `differences` accept all that `encode` writes, the order of their lines, the
   path in a refusal, and how a difference is printed.

@@ -29,9 +29,9 @@ import ./unordered
 pub trait Configuration: Canonical {
   type Candidate: Canonical + Copy
 
-  // This has to be a list in the record, or a slice of one. It also has to give equal records equal
-  // lists, so it can't depend on the order in which a map or a set was filled. `draw` checks the
-  // second rule, but of the first only that the list's bytes are somewhere in the encoding.
+  // This has to be one whole list that the record holds, at any depth. It also has to give equal
+  // records equal lists, so it can't depend on the order in which a map or a set was filled. `draw`
+  // checks both rules.
   candidates(self) -> [Self.Candidate] uses nothing
 }
 
@@ -68,14 +68,8 @@ pub fn draw<T: Configuration>(configuration: T) -> Draw<T.Candidate> {
   claim identical(result.order, generator.shuffled(configuration.candidates(), result.seed))
 
   // The candidates are one whole list in those bytes. That doesn't say which one.
-  claim contents.holds(
-    result.encoding,
-    frames.packed(kinds.list, forms_of(configuration.candidates())),
-  )
-
-  claim result.encoding.contains(
-    frames.packed(kinds.list, forms_of(configuration.candidates()))[1..]
-  )
+  spec listed = frames.packed(kinds.list, forms_of(configuration.candidates()))
+  claim contents.holds(result.encoding, listed), result.encoding.contains(listed)
 
   // An equal configuration has the same bytes, and its candidates would be drawn in the same order.
   claim every other: T {
@@ -89,9 +83,10 @@ pub fn draw<T: Configuration>(configuration: T) -> Draw<T.Candidate> {
   }
 
   encoding = configuration.to_form()
-  if not has_items(encoding, configuration.candidates()) {
+  list = frames.pack(kinds.list, write_each(configuration.candidates()))
+  if not contents.has_list(encoding, list) {
     panic(
-      "the candidates aren't in the encoding: `candidates` has to return a list that's in the record"
+      "the candidates aren't in the encoding as one whole list: `candidates` has to return all of a list that's in the record"
     )
   }
 
@@ -103,12 +98,6 @@ pub fn draw<T: Configuration>(configuration: T) -> Draw<T.Candidate> {
 
   seed = seed_of(encoding)
   Draw { encoding, seed, order: generator.shuffled(configuration.candidates(), seed) }
-}
-
-// Returns whether an encoding has these items, one after another. A borrow can be of a constant, so
-// its type doesn't show that it's from the record.
-fn has_items<T: Canonical>(encoding: [u8], items: [T]) -> Bool {
-  encoding.contains(frames.pack(kinds.list, write_each(items))[1..])
 }
 
 // Returns whether an observer who decodes a configuration's bytes gets the same list of candidates.

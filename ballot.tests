@@ -283,6 +283,11 @@ test "a list that's found by its key is drawn, however the map was filled" {
   office: Text = each("x", "y", "z")
   a = ByOffice { office, lists: first_list(["x", "y"]).lists }
   b = ByOffice { office, lists: first_list(["y", "x"]).lists }
+  if office == "z" {
+    expect is_refused(a) and is_refused(b)
+    return
+  }
+
   expect draw(a) == draw(b)
   expect draw(a).order.sorted() == a.candidates()
 }
@@ -299,13 +304,17 @@ test "a map or a set is found inside any kind of type" {
 
 test "candidates have to be in the encoding, whole and in their order" {
   encoding = encode(Slate { names: ["Ada", "Ben", "Cleo"], rounds: [] })
-  expect has_items<Text>(encoding, ["Ada", "Ben", "Cleo"])
-  expect not has_items<Text>(encoding, ["Ada", "Ben", "Cleo", "Dana"])
-  expect not has_items<Text>(encoding, ["Ben", "Ada", "Cleo"])
-  expect not has_items<Text>(encoding, ["Ada", "Cleo"])
-  expect not has_items<Text>(encoding, ["Ada", "Ada"])
-  expect not has_items<Text>(encoding, ["Ada", "Be"])
-  expect not has_items<Text>(encoding, ["Dana"])
+  expect contents.has_list(encoding, encode<List<Text>>(["Ada", "Ben", "Cleo"]))
+
+  others: List<Text> = each(
+    ["Ada", "Ben", "Cleo", "Dana"],
+    ["Ben", "Ada", "Cleo"],
+    ["Ada", "Cleo"],
+    ["Ada", "Ada"],
+    ["Ada", "Be"],
+    ["Dana"],
+  )
+  expect not contents.has_list(encoding, encode(others))
 }
 
 data Entrant { name: Text, parties: Set<Text> }
@@ -318,8 +327,13 @@ Shortlist is Configuration {
   }
 }
 
-test "any slice of a list in the record can be drawn" (shortlist: Shortlist) {
-  expect draw(shortlist).order.size == shortlist.candidates().size
+test "a slice is drawn only if it's the whole list" (shortlist: Shortlist) {
+  size = shortlist.candidates().size
+  if shortlist.entrants is some(entrants) and size == entrants.size {
+    expect draw(shortlist).order.size == size
+  } else {
+    expect is_refused(shortlist)
+  }
 }
 
 test "whatever is encoded can be described" (

@@ -73,6 +73,18 @@ pub proof fn holds_smaller_items(kind: u8, items: [[u8]]) {
   if items.size > 0 { holds_smaller_items(kind, items[1..]) }
 }
 
+// Each item's bytes are among the value's.
+pub proof fn contains_items(kind: u8, items: [[u8]]) {
+  claim every item in items { packed(kind, items).contains(item) }
+
+  prove every i in 0..items.size { packed(kind, items).contains(items[i]) } by {
+    before = [kind] + framed(items[..i]) + big_endian_bytes(items[i].size, 8)
+    prove items == items[..i] + [items[i]] + items[i + 1..]
+    prove packed(kind, items) == before + items[i] + framed(items[i + 1..])
+    prove appears_at(packed(kind, items), items[i], before.size)
+  }
+}
+
 spec fn framed(items: [[u8]]) -> [u8] {
   items.flat_map(item => big_endian_bytes(item.size, 8) + item)
 }

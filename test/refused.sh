@@ -145,6 +145,10 @@ is_refused run "the candidates aren't in the encoding"
 contest_listing favored 'const favored: List<Text> = ["B", "A"]'
 is_refused run "the candidates aren't in the encoding"
 
+# Part of a list would leave a candidate off the ballot.
+contest_listing '@lists["x"][1..]'
+is_refused run "has to return all of a list that's in the record"
+
 # A type that wrote its own bytes would give a seed that no observer could work out from README.md.
 # That goes for every shape of type, and for one that has no form without such a line.
 for ward in 'data Ward { number: Int }' 'type Ward { number: Int }' 'type Ward = urban | rural' \
