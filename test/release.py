@@ -1,0 +1,71 @@
+#!/usr/bin/env python3
+"""Releases offices' programs that add this package, and have a claim about something else.
+
+Only a real importer shows which of the package's proofs a release has to make again for its types.
+"""
+
+import pathlib
+import subprocess
+import tempfile
+
+PROGRAM = """
+import elections/ballot { Configuration }
+
+fn larger(a: Int, b: Int) -> Int {
+  claim result >= a, result >= b
+
+  if a > b { a } else { b }
+}
+"""
+
+NESTED = """
+type Rot = fixed | wards(Set<Int>) | in_turn(List<Rot>)
+data Contest { title: Text, candidates: List<Text>, rotation: Rot }
+
+Contest is Configuration {
+  fn candidates(self) -> [Text] { @candidates }
+}
+
+fn contest() -> Contest {
+  Contest {
+    title: "Mayor",
+    candidates: ["Ada", "Ben", "Cleo"],
+    rotation: :in_turn([:fixed, :wards(Set.of([2, 10]))]),
+  }
+}
+"""
+
+DRAW = """
+  drawn = ballot.draw(contest())
+  Console.print("{drawn.seed.hex(32)}: {drawn.order.join(", ")}")
+"""
+
+ENCODE = """
+  Console.print("{ballot.encode(contest()).size}")
+"""
+
+
+def release_prints(declarations, body):
+    package = pathlib.Path.cwd()
+    with tempfile.TemporaryDirectory(prefix="office-") as name:
+        folder = pathlib.Path(name)
+
+        def run(*command):
+            done = subprocess.run(command, cwd=folder, capture_output=True, text=True)
+            assert done.returncode == 0, f"{command} failed:\n{done.stdout}{done.stderr}"
+            return done.stdout.strip()
+
+        run("stet", "new", ".", "tool", "empty")
+        run("stet", "add", package, "elections/ballot")
+        main = f"fn main() {{\n  _ = larger(1, 2){body}}}\n"
+        (folder / "src/main.stet").write_text(PROGRAM + declarations + main)
+        run("stet", "release")
+        return run(folder / "out/main")
+
+
+def main():
+    assert release_prints(NESTED, DRAW) == "823fb4484a032ce545da0bcf0a2bcd0d: Ben, Ada, Cleo"
+    assert release_prints(NESTED, ENCODE) == "305"
+
+
+main()
