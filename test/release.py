@@ -35,6 +35,31 @@ fn contest() -> Contest {
 }
 """
 
+# Drawing and encoding mustn't need a proof that every value of a type decodes. It's too hard for
+# these, and for Ascending it's false, so this fails if one is asked for in any kind of place.
+UNPROVABLE = """
+type Ascending = Set<Int> where it.keys().is_sorted()
+data Shares { percent: Map<Text, u8> } where percent.values().sum(share => Int(share)) == 100
+data Round { offsets: Map<Text, Int>, next: Box<Round>? }
+type Rule = by_ward(Ascending) | in_turn(List<Rule>)
+
+data Contest {
+  candidates: List<Text>,
+  shares: Shares?,
+  first: Round?,
+  rule: (Int, Rule)?,
+  wards: Map<Text, Ascending>,
+}
+
+Contest is Configuration {
+  fn candidates(self) -> [Text] { @candidates }
+}
+
+fn contest() -> Contest {
+  Contest { candidates: ["Ada"], shares: none, first: none, rule: none, wards: Map() }
+}
+"""
+
 DRAW = """
   drawn = ballot.draw(contest())
   Console.print("{drawn.seed.hex(32)}: {drawn.order.join(", ")}")
@@ -42,6 +67,10 @@ DRAW = """
 
 ENCODE = """
   Console.print("{ballot.encode(contest()).size}")
+"""
+
+BOTH = """
+  Console.print("{ballot.draw(contest()).encoding == ballot.encode(contest())}")
 """
 
 
@@ -66,6 +95,7 @@ def release_prints(declarations, body):
 def main():
     assert release_prints(NESTED, DRAW) == "823fb4484a032ce545da0bcf0a2bcd0d: Ben, Ada, Cleo"
     assert release_prints(NESTED, ENCODE) == "305"
+    assert release_prints(UNPROVABLE, BOTH) == "true"
 
 
 main()
