@@ -350,6 +350,7 @@ type AscendingSet = Set<u8> where it.keys().is_sorted()
 type DescendingMap = Map<u8, Bool> where it.keys().reversed().is_sorted()
 data AscendingField { wards: Set<u8> } where wards.keys().is_sorted()
 type AscendingCase = at_large | by_ward(List<AscendingField?>)
+type AscendingPlan = by_ward(Map<Text, AscendingSet>) | in_turn(List<Box<AscendingPlan>>)
 data Holding<T: Owned> { names: List<Text>, held: T }
 
 Holding<T: Canonical + Copy> is Configuration {
@@ -367,7 +368,7 @@ fn is_published<T: Canonical + Copy>(take held: T) -> Bool {
 }
 
 test "whatever is encoded reads back, even if its rule depends on an order" (numbers: Set<u8>) {
-  sim.allow_panics(8)
+  sim.allow_panics(10)
   wards = numbers.keys().sorted()
   field = AscendingField { wards: Set.of(wards) }
 
@@ -379,6 +380,9 @@ test "whatever is encoded reads back, even if its rule depends on an order" (num
   expect is_published(AscendingCase.by_ward([some(field)])) == is_set_kept
   expect is_published<DescendingMap>(Map.of(wards.reversed(), ward => (ward, true)))
     == (wards.size < 2)
+
+  plan = AscendingPlan.by_ward(Map.of_pairs<Text, AscendingSet>([("North", Set.of(wards))]))
+  expect is_published(AscendingPlan.in_turn([Box.of(plan)])) == is_set_kept
 }
 
 // Returns a draw as README.md's example prints it.

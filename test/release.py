@@ -1,5 +1,5 @@
 #!/usr/bin/env python3
-"""Releases offices' programs that add this package, and have a claim about something else.
+"""Releases offices' programs that add this package, and have claims of their own.
 
 Only a real importer shows which of the package's proofs a release has to make again for its types.
 """
@@ -60,6 +60,33 @@ fn contest() -> Contest {
 }
 """
 
+# The claims that README.md suggests, and one for any type, rest on the package's own.
+RELIANT = """
+pub data Contest { candidates: List<Text>, wards: Set<Int> }
+
+pub Contest is Configuration {
+  fn candidates(self) -> [Text] { @candidates }
+}
+
+pub fn equal_contests_draw_alike(a: Contest, b: Contest) -> Bool {
+  claim result
+
+  a != b or ballot.draw(a) == ballot.draw(b)
+}
+
+pub proof fn contest_reads_back(contest: Contest) {
+  claim ballot.decode<Contest>(ballot.encode(contest)) == contest
+}
+
+pub fn anything_reads_back<T: ballot.Canonical>(value: T) -> Bool {
+  claim result
+
+  (ballot.decode<T>(ballot.encode(value)) == value) catch _ { false }
+}
+
+fn contest() -> Contest { Contest { candidates: ["Ada"], wards: Set.of([2, 10]) } }
+"""
+
 DRAW = """
   drawn = ballot.draw(contest())
   Console.print("{drawn.seed.hex(32)}: {drawn.order.join(", ")}")
@@ -93,6 +120,7 @@ def release_prints(declarations, body):
 
 
 def main():
+    assert release_prints(RELIANT, BOTH) == "true"
     assert release_prints(NESTED, DRAW) == "823fb4484a032ce545da0bcf0a2bcd0d: Ben, Ada, Cleo"
     assert release_prints(NESTED, ENCODE) == "305"
     assert release_prints(UNPROVABLE, BOTH) == "true"
