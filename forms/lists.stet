@@ -3,10 +3,18 @@
 part of ballot
 
 List<T: Canonical> is Canonical {
+  spec fn is_lawful() -> Bool { true }
   spec fn form(self) -> [u8] { frames.packed(kinds.list, forms_of(self)) }
-  fn to_form(self) -> List<u8> { frames.pack(kinds.list, write_each(self)) }
+
+  fn to_form(self) -> List<u8> {
+    claim is_written<List<T>>(result, self)
+
+    frames.pack(kinds.list, write_each(self))
+  }
 
   fn from_form(bytes: [u8]) -> List<T>? {
+    claim is_read<List<T>>(result, bytes)
+
     prove every list: List<T> {
       if bytes == frames.packed(kinds.list, forms_of(list)) {
         frames.unpacked(kinds.list, bytes) == forms_of(list)
@@ -25,6 +33,7 @@ fn write_each<T: Canonical>(items: [T]) -> List<List<u8>> {
     if items == others { result == forms_of(others) }
   }
 
+  prove T.is_lawful()
   var forms = List<List<u8>>()
   for item in items { forms.push(item.to_form()) }
 
@@ -36,6 +45,7 @@ fn read_each<T: Canonical>(forms: [[u8]]) -> List<T>? {
     if forms == forms_of(items) { result is some(found) and found == items }
   }
 
+  prove T.is_lawful()
   var found = List<T>()
   for done, form in forms {
     invariant every items: List<T> {

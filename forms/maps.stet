@@ -3,9 +3,12 @@
 part of ballot
 
 Map<K: Canonical + Key + Copy, V: Canonical + Copy> is Canonical {
+  spec fn is_lawful() -> Bool { true }
   spec fn form(self) -> [u8] { unordered.bagged(kinds.map, entry_forms(self, @keys())) }
 
   fn to_form(self) -> List<u8> {
+    claim is_written(result, self)
+
     entries = write_entries(self)
     prove every other: Map<K, V> {
       if self == other { other.form() == unordered.bagged(kinds.map, entries) }
@@ -18,6 +21,8 @@ Map<K: Canonical + Key + Copy, V: Canonical + Copy> is Canonical {
   }
 
   fn from_form(bytes: [u8]) -> Map<K, V>? {
+    claim is_read(result, bytes)
+
     prove every map: Map<K, V> {
       if bytes == map.form() {
         frames.unpacked(kinds.map, bytes) is some(entries)
@@ -43,6 +48,7 @@ fn write_entries<K: Canonical + Key + Copy, V: Canonical>(map: Map<K, V>) -> Lis
     if map == other { result == entry_forms(other, map.keys()) }
   }
 
+  prove K.is_lawful(), V.is_lawful()
   var entries = List<List<u8>>()
   spec keys = map.keys()
   for key, value in map {
@@ -92,6 +98,7 @@ fn read_entry<K: Canonical, V: Canonical>(entry: [u8]) -> (K, V)? {
     }
   }
 
+  prove K.is_lawful(), V.is_lawful()
   [key_form, value_form] = (try frames.unpack(kinds.entry, entry))[..] else return none
   (try K.from_form(key_form), try V.from_form(value_form))
 }

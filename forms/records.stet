@@ -4,9 +4,12 @@
 part of ballot
 
 every record of Canonical is Canonical {
+  spec fn is_lawful() -> Bool { true }
   spec fn form(self) -> [u8] { fields.record_bytes(fields_of(self)) }
 
   fn to_form(self) -> List<u8> {
+    claim is_written(result, self)
+
     _ = skips_nothing<Self>
     _ = is_compared_by_fields<Self>
     var writer = fields.Writer.new()
@@ -21,6 +24,8 @@ every record of Canonical is Canonical {
   }
 
   fn from_form(bytes: [u8]) -> Self? {
+    claim is_read(result, bytes)
+
     // Without this step, the proof for a record with many fields is far slower.
     prove every record: Self {
       if bytes == record.form() { has_fields_in(record, bytes) }
@@ -34,6 +39,8 @@ every record of Canonical is Canonical {
 
 // A refined or distinct type, a Box or a Frozen is written as the value in it.
 every wrapper of Canonical is Canonical {
+  spec fn is_lawful() -> Bool { true }
+
   spec fn form(self) -> [u8] {
     var inner: List<u8> = []
     for part in Self { inner = self[part].form() }
@@ -41,12 +48,16 @@ every wrapper of Canonical is Canonical {
   }
 
   fn to_form(self) -> List<u8> {
+    claim is_written(result, self)
+
     var inner = List<u8>()
     for part in Self { inner = self[part].to_form() }
     inner
   }
 
   fn from_form(bytes: [u8]) -> Self? {
+    claim is_read(result, bytes)
+
     Self { for part<F> => try F.from_form(bytes) } catch _ { none }
   }
 }

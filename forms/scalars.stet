@@ -3,6 +3,8 @@
 part of ballot
 
 Bool is Canonical {
+  spec fn is_lawful() -> Bool { true }
+
   spec fn form(self) -> [u8] {
     [kinds.boolean, if self { '1' } else { '0' }]
   }
@@ -21,12 +23,14 @@ Bool is Canonical {
 }
 
 Text is Canonical {
+  spec fn is_lawful() -> Bool { true }
   spec fn form(self) -> [u8] { [kinds.text] + @bytes }
   fn to_form(self) -> List<u8> { with_kind(kinds.text, self) }
   fn from_form(bytes: [u8]) -> Text? { copy try text_after(kinds.text, bytes) }
 }
 
 Char is Canonical {
+  spec fn is_lawful() -> Bool { true }
   spec fn form(self) -> [u8] { [kinds.text] + "{self}".bytes }
   fn to_form(self) -> List<u8> { with_kind(kinds.text, "{self}") }
   fn from_form(bytes: [u8]) -> Char? { (try text_after(kinds.text, bytes)).chars.first() }

@@ -3,9 +3,12 @@
 part of ballot
 
 Set<K: Canonical + Key + Copy> is Canonical {
+  spec fn is_lawful() -> Bool { true }
   spec fn form(self) -> [u8] { unordered.bagged(kinds.set, forms_of(@keys())) }
 
   fn to_form(self) -> List<u8> {
+    claim is_written(result, self)
+
     prove every other: Set<K> {
       if self == other { other.form() == @form() }
     } by {
@@ -17,6 +20,8 @@ Set<K: Canonical + Key + Copy> is Canonical {
   }
 
   fn from_form(bytes: [u8]) -> Set<K>? {
+    claim is_read(result, bytes)
+
     prove every set: Set<K> {
       if bytes == set.form() {
         frames.unpacked(kinds.set, bytes) is some(forms)
@@ -33,6 +38,7 @@ fn read_set<K: Canonical + Key + Copy>(forms: [[u8]]) -> Set<K>? {
     if is_permutation(forms, forms_of(set.keys())) { result is some(found) and found == set }
   }
 
+  prove K.is_lawful()
   var found = Set<K>()
   for done, form in forms {
     invariant every set: Set<K> {

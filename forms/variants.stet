@@ -4,11 +4,15 @@
 part of ballot
 
 every variant of Canonical is Canonical {
+  spec fn is_lawful() -> Bool { true }
+
   spec fn form(self) -> [u8] {
     case_bytes(case_name(self), fields.record_bytes(values_of(self)))
   }
 
   fn to_form(self) -> List<u8> {
+    claim is_written(result, self)
+
     match self {
       for case(values) => {
         var writer = fields.Writer.new()
@@ -22,6 +26,8 @@ every variant of Canonical is Canonical {
   }
 
   fn from_form(bytes: [u8]) -> Self? {
+    claim is_read(result, bytes)
+
     [name, values] = (try frames.unpack(kinds.case, bytes))[..] else return none
     prove every variant: Self {
       if bytes == variant.form() {

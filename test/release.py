@@ -35,19 +35,19 @@ fn contest() -> Contest {
 }
 """
 
-# Drawing and encoding mustn't need a proof that every value of a type decodes. It's too hard for
-# these, and for Ascending it's false, so this fails if one is asked for in any kind of place.
+# No call should make a release prove the package's laws for an office's types. They're too hard for
+# these, and for Ascending they're false, so this fails if they're asked for in any kind of place.
 UNPROVABLE = """
 type Ascending = Set<Int> where it.keys().is_sorted()
 data Shares { percent: Map<Text, u8> } where percent.values().sum(share => Int(share)) == 100
 data Round { offsets: Map<Text, Int>, next: Box<Round>? }
-type Rule = by_ward(Ascending) | in_turn(List<Rule>)
+type Rule = by_ward(Ascending) | in_turn(List<Rule>) | by_precinct(Map<Text, Rule>)
 
 data Contest {
   candidates: List<Text>,
   shares: Shares?,
   first: Round?,
-  rule: (Int, Rule)?,
+  rule: (Int, Frozen<Rule>)?,
   wards: Map<Text, Ascending>,
 }
 
@@ -96,8 +96,9 @@ ENCODE = """
   Console.print("{ballot.encode(contest()).size}")
 """
 
-BOTH = """
-  Console.print("{ballot.draw(contest()).encoding == ballot.encode(contest())}")
+EACH_CALL = """
+  decoded = ballot.decode<Contest>(ballot.encode(contest()))
+  Console.print("{ballot.draw(decoded) == ballot.draw(contest())}")
 """
 
 
@@ -120,10 +121,10 @@ def release_prints(declarations, body):
 
 
 def main():
-    assert release_prints(RELIANT, BOTH) == "true"
+    assert release_prints(RELIANT, EACH_CALL) == "true"
     assert release_prints(NESTED, DRAW) == "823fb4484a032ce545da0bcf0a2bcd0d: Ben, Ada, Cleo"
     assert release_prints(NESTED, ENCODE) == "305"
-    assert release_prints(UNPROVABLE, BOTH) == "true"
+    assert release_prints(UNPROVABLE, EACH_CALL) == "true"
 
 
 main()
