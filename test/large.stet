@@ -11,6 +11,12 @@ Contest is Configuration {
   fn candidates(self) -> [Candidate] { @candidates }
 }
 
+data Crowd { lists: Map<Text, List<Int>> }
+
+Crowd is Configuration {
+  fn candidates(self) -> [Int] { @lists["Mayor"] }
+}
+
 fn main() {
   numbers = List.filled_by(count, number => number)
   var contest = Contest {
@@ -28,6 +34,13 @@ fn main() {
   contest.offsets["Precinct 7"] = 8
   paths = ballot.differences(ballot.encode(contest), drawn.encoding).map(found => found.path)
   check(paths == [`offsets["Precinct 7"]`], "one change is traced")
+
+  // The list that's drawn has to be found beside one that differs only at its end.
+  million = List.filled_by(1_000_000, number => number)
+  var crowd = Crowd { lists: Map() }
+  crowd.lists.put("Clerk", million + [0])
+  crowd.lists.put("Mayor", million)
+  check(ballot.draw(crowd).order.sorted() == million, "a million candidates are drawn")
 }
 
 fn check(holds: Bool, what: Str) {
