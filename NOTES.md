@@ -1,27 +1,10 @@
 # Notes
 
 ## Open questions
-- **Should there be a limit on depth, or on the size of the readable form?** There's none, because
-  SPEC.md says that any record decodes and prints, and a limit would refuse some. But each line
-  repeats its whole path, so with one long map key, 160 KB of bytes print as 640 MB. For a type that
-  contains itself, 3 MB of nesting take 25 s to decode, and 24 MB overflow the stack. README.md
-  shows observers how to set limits of their own. Built-in ones would protect those who don't.
-- **Should the package apply rotation rules?** SPEC.md lists them as a part of the record, and
-  doesn't say what one means. They're encoded like any other field, so they change the seed. The
-  package draws one order, and rotating it is left to the office.
-- **Is a candidate who's listed twice a mistake?** Two people can share a name, so each entry is
-  drawn, and the order has that name twice.
-- **Should the order of the candidate list matter?** A list in another order makes an unequal
-  record, so it gives another seed.
-- **What stops an office from trying records until it likes the order?** Nothing in SPEC.md, and so
-  nothing in the package. README.md tells offices to put a public random number in the record.
-- **Should a Decimal's places, and the unit of a time, be in the bytes?** Each is a bare integer, so
-  `describe` shows 12.50 as 1250, and a type with three places decodes that as 1.250. Adding them
-  would change the seed of every record that has one, against rule 7.
-- **Should every office's release have to prove that its `candidates` treats equal records alike?**
-  That would catch the mistake before any draw. But it would also make each release prove this
-  package's claims for its own types, which fails for some valid ones. So `draw` checks as it runs,
-  and README.md gives the claim for an office to add.
+- **Should an empty list anywhere in the record allow an empty ballot?** It does, as any whole list
+  may be drawn. But an office's list of those who withdrew is often empty, and then a mistyped key
+  with `else []` still draws nobody. README.md warns of that. Refusing it would need the bytes, or
+  the office, to say which list is drawn.
 
 ## Rules that must always hold
 1. Anyone who holds an equal record gets the same bytes, the same seed and the same order.
@@ -34,10 +17,14 @@
    ones that README.md describes, and never change.
 8. Every drawn order has exactly the entries of one whole list in the published record.
 9. Two different encodings never have the same readable lines, so a dispute can always be traced.
+10. Calling the package never stops the release of a program whose claims are about something else.
 
 ## Other rules
-- A type's name isn't encoded, nor an integer's width or a Decimal's number of places. Renaming a
-  field or a case does change the draw.
+- Rotation rules are encoded like any other field, so they change the seed. Applying them is left to
+  the office.
+- A name that's listed twice is drawn twice. A list in another order gives another seed.
+- A type's name isn't encoded, nor an integer's width, a Decimal's number of places or a time's
+  unit. Renaming a field or a case does change the draw.
 - A field that has its default value is encoded like any other, and `decode` doesn't fill one in.
 - Text is taken byte for byte, with no trimming or Unicode normalization. `describe` follows text
   that isn't ASCII with its exact spelling, so that look-alikes can be told apart.
