@@ -82,7 +82,7 @@ pub fn draw<T: Configuration>(configuration: T) -> Draw<T.Candidate> {
     }
   }
 
-  prove T.is_lawful()
+  prove T.is_lawful()  // An importer's generic claims need this step.
   encoding = configuration.to_form()
   list = frames.pack(kinds.list, write_each(configuration.candidates()))
   if not contents.has_list(encoding, list) {
@@ -133,7 +133,7 @@ pub fn encode<T: Canonical>(configuration: T) -> List<u8> {
     if configuration == other { result == other.form() }
   }
 
-  prove T.is_lawful()
+  prove T.is_lawful()  // An importer's generic claims need this step.
   encoding = configuration.to_form()
   if holds_map_or_set<T> { _ = read_back<T>(encoding) }
   encoding
@@ -146,7 +146,7 @@ pub fn decode<T: Canonical>(encoding: [u8]) -> T fails DecodeError {
     if encoding == configuration.form() { succeeds and result == configuration }
   }
 
-  prove T.is_lawful()
+  prove T.is_lawful()  // An importer's generic claims need this step.
   configuration = T.from_form(encoding) else fail :wrong_type
   if configuration.to_form() != encoding { fail :not_canonical }
   configuration

@@ -30,21 +30,13 @@ pub fn has_list(value: [u8], list: [u8]) -> Bool {
 
   // Only a larger value can have it inside, so the list's own items are never read.
   if value.size <= list.size {
-    proof has_itself(value)
     proof holds_nothing_larger(value, list)
     return value == list
   }
 
-  inside = values_in(value)
-  for done, inner in inside {
-    invariant every i in 0..done { not holds(inside[i], list) }
-
+  for inner in values_in(value) {
     // allow(deep-input): these are a record's own bytes, and writing them took as deep a recursion.
-    if has_list(inner, list) {
-      proof scalar_holds_no_list(inner, list)
-      proof contains_parts(value, inner, list)
-      return true
-    }
+    if has_list(inner, list) { return true }
   }
 
   false
@@ -105,12 +97,6 @@ fn sides(entry: [u8]) -> ([u8], [u8]) {
 
 spec fn is_part(part: [u8], whole: [u8]) -> Bool { part.size < whole.size and whole.contains(part) }
 
-proof fn has_itself(bytes: [u8]) {
-  claim bytes.contains(bytes)
-
-  prove appears_at(bytes, bytes, 0)
-}
-
 proof fn holds_nothing_larger(value: [u8], wanted: [u8]) {
   decreases value.size
 
@@ -123,18 +109,10 @@ proof fn holds_nothing_larger(value: [u8], wanted: [u8]) {
   }
 }
 
-proof fn scalar_holds_no_list(value: [u8], list: [u8]) {
-  require list.first() == kinds.list
-
-  claim if scalar_spelling(value) is not none { not holds(value, list) }
-}
-
 proof fn contains_parts(whole: [u8], part: [u8], piece: [u8]) {
   require whole.contains(part), part.contains(piece)
 
   claim whole.contains(piece)
-
-  prove appears_at(whole, piece, (whole.find_bytes(part) else 0) + (part.find_bytes(piece) else 0))
 }
 
 proof fn has_parts(value: [u8]) {
@@ -153,9 +131,6 @@ proof fn has_sides(value: [u8]) {
   } by {
     has_parts(value)
     has_parts(entry)
-    prove appears_at(entry, [], 0)
-    contains_parts(value, entry, key_of(entry))
-    contains_parts(value, entry, value_of(entry))
   }
 }
 

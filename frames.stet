@@ -79,8 +79,6 @@ pub proof fn contains_items(kind: u8, items: [[u8]]) {
 
   prove every i in 0..items.size { packed(kind, items).contains(items[i]) } by {
     before = [kind] + framed(items[..i]) + big_endian_bytes(items[i].size, 8)
-    prove items == items[..i] + [items[i]] + items[i + 1..]
-    prove packed(kind, items) == before + items[i] + framed(items[i + 1..])
     prove appears_at(packed(kind, items), items[i], before.size)
   }
 }
