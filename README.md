@@ -164,10 +164,10 @@ This is proved for every value of one sample:
 - A record that has the same fields in another order has the same bytes.
 
 To have them proved for your own record, claim them of it in your program, as above, or as in
-`claim ballot.decode<Contest>(ballot.encode(contest)) == contest`. The prover can't always follow those
-for a type that contains both itself and a map or a set, for a set of tuples, or for a `where` about
-a map's or a set's items. That only stops a release whose own claims rely on this package's. Any
-other program can draw, encode and decode such a type, and test/release.py releases some that do.
+`claim ballot.decode<Contest>(ballot.encode(contest)) == contest`. The prover can't always follow
+those for a type that contains both itself and a map or a set, for a set of tuples, or for a `where`
+about a map's or a set's items. That only stops a release whose own claims rely on this package's.
+Any other program can draw, encode and decode such a type. test/release.py releases some that do.
 
 **Checked when your program is built:** that the record holds none of the things that stop the
 build. test/refused.sh tries each of them.
