@@ -44,6 +44,19 @@ pub data Draw<Candidate: Owned> { encoding: List<u8>, seed: U128, order: List<Ca
 //   bytes have a field too many. Their seed wouldn't be that configuration's.
 pub type DecodeError = wrong_type | not_canonical
 
+// Why a configuration can't be drawn. `draw` panics with these, and other calls fail with them.
+pub type DrawRefusal = candidates_not_whole | candidates_not_repeatable | unreadable
+
+DrawRefusal is Shown {
+  fn text(self) -> Text {
+    match self {
+      :candidates_not_whole => "the candidates aren't one whole list in the record"
+      :candidates_not_repeatable => "an observer who decodes the record would get other candidates"
+      :unreadable => "the record's own rules wouldn't let its bytes be decoded"
+    }
+  }
+}
+
 // Some bytes aren't the encoding of any configuration. `path` says where they go wrong.
 pub type Malformed = readable.Malformed
 
@@ -83,19 +96,25 @@ pub fn draw<T: Configuration>(configuration: T) -> Draw<T.Candidate> {
   }
 
   prove T.is_lawful()  // An importer's generic claims need this step.
+  try_draw(configuration) catch refusal {
+    match refusal {
+      :unreadable => panic_as_unreadable()
+      :candidates_not_whole => panic(
+        "the candidates aren't in the encoding as one whole list: `candidates` has to return all of a list that's in the record"
+      )
+      :candidates_not_repeatable => panic(
+        "an equal record lists other candidates: `candidates` can't depend on a map's or a set's order"
+      )
+    }
+  }
+}
+
+// The same draw, for the calls that fail where `draw` panics.
+fn try_draw<T: Configuration>(configuration: T) -> Draw<T.Candidate> fails DrawRefusal {
   encoding = configuration.to_form()
   list = frames.pack(kinds.list, write_each(configuration.candidates()))
-  if not contents.has_list(encoding, list) {
-    panic(
-      "the candidates aren't in the encoding as one whole list: `candidates` has to return all of a list that's in the record"
-    )
-  }
-
-  if not is_repeatable(configuration, encoding) {
-    panic(
-      "an equal record lists other candidates: `candidates` can't depend on a map's or a set's order"
-    )
-  }
+  if not contents.has_list(encoding, list) { fail :candidates_not_whole }
+  if not is_repeatable(configuration, encoding) { fail :candidates_not_repeatable }
 
   seed = seed_of(encoding)
   Draw { encoding, seed, order: generator.shuffled(configuration.candidates(), seed) }
@@ -103,7 +122,7 @@ pub fn draw<T: Configuration>(configuration: T) -> Draw<T.Candidate> {
 
 // Returns whether an observer who decodes a configuration's bytes gets the same list of candidates.
 // If every draw passes this, then equal configurations never get different orders.
-fn is_repeatable<T: Configuration>(configuration: T, encoding: [u8]) -> Bool {
+fn is_repeatable<T: Configuration>(configuration: T, encoding: [u8]) -> Bool fails DrawRefusal {
   if holds_map_or_set<T> {
     read_back<T>(encoding).candidates() == configuration.candidates()
   } else {
@@ -113,10 +132,12 @@ fn is_repeatable<T: Configuration>(configuration: T, encoding: [u8]) -> Bool {
 
 // Returns what an observer decodes from a configuration's own bytes. Its maps and sets are filled
 // in their encoded order, which a `where` that looks at that order may not allow.
-fn read_back<T: Canonical>(encoding: [u8]) -> T {
-  T.from_form(encoding) else panic(
-    "these bytes wouldn't decode: a type's rule can't depend on a map's or a set's order"
-  )
+fn read_back<T: Canonical>(encoding: [u8]) -> T fails DrawRefusal {
+  T.from_form(encoding) else fail :unreadable
+}
+
+fn panic_as_unreadable() -> never {
+  panic("these bytes wouldn't decode: a type's rule can't depend on a map's or a set's order")
 }
 
 // Returns the first 16 bytes of an encoding's SHA-256 digest, as a big-endian number.
@@ -135,7 +156,10 @@ pub fn encode<T: Canonical>(configuration: T) -> List<u8> {
 
   prove T.is_lawful()  // An importer's generic claims need this step.
   encoding = configuration.to_form()
-  if holds_map_or_set<T> { _ = read_back<T>(encoding) }
+  if holds_map_or_set<T> {
+    _ = read_back<T>(encoding) catch _ { panic_as_unreadable() }
+  }
+
   encoding
 }
 

@@ -547,3 +547,12 @@ test "a list is drawn exactly if the record holds the whole of it" (place: Place
     expect order == if place.has(wanted) { some(wanted.sorted()) } else { none }
   }
 }
+
+test "each of a draw's refusals can be had as a failure that says why" {
+  expect try_draw(race()) == draw(race())
+  expect try_draw(WithoutFirst(race())) fails :candidates_not_whole
+  expect try_draw(first_list(["y", "x"])) fails :candidates_not_repeatable
+  expect try_draw(Holding<AscendingSet> { names: ["A"], held: Set.of([2, 10]) }) fails :unreadable
+  expect "{DrawRefusal.candidates_not_whole}"
+    == "the candidates aren't one whole list in the record"
+}
