@@ -113,7 +113,7 @@ pub fn draw<T: Configuration>(configuration: T) -> Draw<T.Candidate> {
 fn try_draw<T: Configuration>(configuration: T) -> Draw<T.Candidate> fails DrawRefusal {
   encoding = configuration.to_form()
   list = frames.pack(kinds.list, write_each(configuration.candidates()))
-  if not contents.has_list(encoding, list) { fail :candidates_not_whole }
+  if not contents.has_whole(encoding, list) { fail :candidates_not_whole }
   if not is_repeatable(configuration, encoding) { fail :candidates_not_repeatable }
 
   seed = seed_of(encoding)

@@ -304,7 +304,7 @@ test "a map or a set is found inside any kind of type" {
 
 test "candidates have to be in the encoding, whole and in their order" {
   encoding = encode(Slate { names: ["Ada", "Ben", "Cleo"], rounds: [] })
-  expect contents.has_list(encoding, encode<List<Text>>(["Ada", "Ben", "Cleo"]))
+  expect contents.has_whole(encoding, encode<List<Text>>(["Ada", "Ben", "Cleo"]))
 
   others: List<Text> = each(
     ["Ada", "Ben", "Cleo", "Dana"],
@@ -314,7 +314,7 @@ test "candidates have to be in the encoding, whole and in their order" {
     ["Ada", "Be"],
     ["Dana"],
   )
-  expect not contents.has_list(encoding, encode(others))
+  expect not contents.has_whole(encoding, encode(others))
 }
 
 data Entrant { name: Text, parties: Set<Text> }
@@ -555,4 +555,13 @@ test "each of a draw's refusals can be had as a failure that says why" {
   expect try_draw(Holding<AscendingSet> { names: ["A"], held: Set.of([2, 10]) }) fails :unreadable
   expect "{DrawRefusal.candidates_not_whole}"
     == "the candidates aren't one whole list in the record"
+}
+
+type Seating = in_case(open: Int, total: Int) | in_record(Seats)
+
+test "a record is found whole too, but not among another's fields or as a case's values" {
+  seats = Seats { open: 1, total: 3 }
+  expect contents.has_whole(encode(Seating.in_record(seats)), encode(seats))
+  expect not contents.has_whole(encode(Seating.in_case(open: 1, total: 3)), encode(seats))
+  expect not contents.has_whole(encode(MoreSeats { open: 1, total: 3, reserved: 0 }), encode(seats))
 }

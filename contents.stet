@@ -20,23 +20,23 @@ pub spec fn holds(value: [u8], wanted: [u8]) -> Bool {
   }
 }
 
-// Returns whether a value is this list, or has the whole of it at any depth.
-pub fn has_list(value: [u8], list: [u8]) -> Bool {
-  require list.first() == kinds.list
+// Returns whether a value is this list or record, or has the whole of it at any depth.
+pub fn has_whole(value: [u8], wanted: [u8]) -> Bool {
+  require wanted.first() is some(kinds.list | kinds.record)
 
-  claim result == holds(value, list)
-  claim if result { value.contains(list) }
+  claim result == holds(value, wanted)
+  claim if result { value.contains(wanted) }
   claim terminates
 
-  // Only a larger value can have it inside, so the list's own items are never read.
-  if value.size <= list.size {
-    proof holds_nothing_larger(value, list)
-    return value == list
+  // Only a larger value can have it inside, so its own items are never read.
+  if value.size <= wanted.size {
+    proof holds_nothing_larger(value, wanted)
+    return value == wanted
   }
 
   for inner in values_in(value) {
     // allow(deep-input): these are a record's own bytes, and writing them took as deep a recursion.
-    if has_list(inner, list) { return true }
+    if has_whole(inner, wanted) { return true }
   }
 
   false
