@@ -12,6 +12,7 @@ part forms/records
 part forms/variants
 part forms/lists
 part forms/sets, forms/maps
+part ballots
 
 import sha256
 import type_parts
@@ -23,6 +24,7 @@ import ./generator
 import ./kinds
 import ./readable { text_at }
 import ./reading/printed
+import ./rotation
 import ./unordered
 
 // A record that a ballot's order can be drawn from. Its line says which field lists the candidates.

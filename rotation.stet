@@ -8,6 +8,17 @@ pub data Precinct { name: Text, voters: Voters }
 // This has no `where`, since a plain draw has to work whatever the plan says.
 pub data Plan { rule: Rule, precincts: List<Precinct> }
 
+// Returns the first name that an earlier precinct has too.
+pub fn Plan.repeated_name(self) -> Text? {
+  var seen = Set<Text>()
+  for precinct in @precincts {
+    if seen.has(precinct.name) { return precinct.name }
+    seen.put(precinct.name)
+  }
+
+  none
+}
+
 // Returns the order with its first `shift` items moved to the end.
 pub fn shifted<T: Copy>(order: [T], shift: Int) -> List<T> {
   require 0 <= shift < order.size

@@ -1,0 +1,66 @@
+// Records for the tests of ballots and of the check, which use the package as an office would.
+
+import ballot { Configuration, Precinct, Rotated, RotationPlan, RotationRule, Voters }
+
+pub data Contest { title: Text, candidates: List<Text>, rotation: RotationPlan }
+
+pub Contest is Configuration {
+  fn candidates(self) -> [Text] { @candidates }
+}
+
+pub Contest is Rotated {
+  fn plan(self) -> RotationPlan? { @rotation }
+}
+
+// This has a Contest's bytes, and leaves out its first candidate.
+pub type WithoutFirst = distinct Contest
+
+pub WithoutFirst is Configuration {
+  fn candidates(self) -> [Text] { @value.candidates[1..] }
+}
+
+pub WithoutFirst is Rotated {
+  fn plan(self) -> RotationPlan? { @value.rotation }
+}
+
+// This one leaves out its last precinct.
+pub type WithoutHarbor = distinct Contest
+
+pub WithoutHarbor is Configuration {
+  fn candidates(self) -> [Text] { @value.candidates }
+}
+
+pub WithoutHarbor is Rotated {
+  fn plan(self) -> RotationPlan? {
+    RotationPlan { ..@value.rotation, precincts: @value.rotation.precincts.first_items(4) }
+  }
+}
+
+// README.md's first record, which has no plan.
+pub data Race { title: Text, district: Text, candidates: List<Text>, lottery: List<Int> }
+
+pub Race is Configuration {
+  fn candidates(self) -> [Text] { @candidates }
+}
+
+pub fn race() -> Race {
+  Race {
+    title: "Mayor",
+    district: "Riverside",
+    candidates: ["Ada", "Ben", "Cleo"],
+    lottery: [4, 17, 31],
+  }
+}
+
+pub fn mayor(rule: RotationRule) -> Contest {
+  mayor_in(rule, [("North", 900), ("East", 200), ("South", 400), ("West", 700), ("Harbor", 400)])
+}
+
+pub fn mayor_in(rule: RotationRule, sizes: [(Str, Voters)]) -> Contest {
+  precincts = sizes.map(((name, voters)) => Precinct { name, voters })
+  Contest {
+    title: "Mayor",
+    candidates: ["Ada", "Ben", "Cleo"],
+    rotation: RotationPlan { rule, precincts },
+  }
+}
