@@ -1,5 +1,6 @@
 import ballot {
-  Configuration, PlanRefusal, Precinct, Rotated, RotationPlan, RotationRule, Voters, draw_ballots,
+  Configuration, PlanRefusal, Precinct, Rotated, RotationPlan, RotationRule, Tally, Voters,
+  draw_ballots,
 }
 import ./contests { Contest, WithoutFirst, WithoutHarbor, mayor, mayor_in, race }
 
@@ -103,4 +104,113 @@ test "names that differ at all are different precincts" {
 
 test "what a draw refuses gets no ballots" {
   expect draw_ballots(WithoutFirst(mayor(:fixed))) fails :candidates_not_whole
+}
+
+// A county keeps a plan for each office, and may have none for this one.
+data County { office: Text, candidates: List<Text>, plans: Map<Text, Box<RotationPlan>?> }
+type ByFirstKey = distinct County
+
+County is Configuration {
+  fn candidates(self) -> [Text] { @candidates }
+}
+
+County is Rotated {
+  fn plan(self) -> RotationPlan? { (try @plans[@office]).value }
+}
+
+ByFirstKey is Configuration {
+  fn candidates(self) -> [Text] { @value.candidates }
+}
+
+ByFirstKey is Rotated {
+  fn plan(self) -> RotationPlan? { (try @value.plans.values()[0]).value }
+}
+
+fn county(office: Str, rules: [RotationRule]) -> County {
+  var plans = Map.of(rules, rule => (Text(rule.name), some(Box.of(mayor(rule).rotation))))
+  plans.put("unrotated office", none)
+  County { office, candidates: ["Ada", "Ben"], plans }
+}
+
+test "a plan is found at any depth, however its map was filled" {
+  rotated = draw_ballots(county("by_precinct", [:fixed, :by_precinct]))
+  expect rotated.tally.map(row => row.precincts) == [3, 2]
+  expect draw_ballots(county("by_precinct", [:by_precinct, :fixed])) == rotated
+  expect draw_ballots(county("unrotated office", [:fixed])) fails :no_plan
+}
+
+test "equal records can't choose different plans from a map" {
+  expect draw_ballots(ByFirstKey(county("", [:fixed, :by_precinct]))) succeeds
+  expect reason(ByFirstKey(county("", [:by_precinct, :fixed])))
+    == "an observer who decodes the record wouldn't get this plan"
+}
+
+data Scattered { candidates: List<Text>, rule: RotationRule, precincts: List<Precinct>, memo: Text }
+
+Scattered is Configuration {
+  fn candidates(self) -> [Text] { @candidates }
+}
+
+Scattered is Rotated {
+  fn plan(self) -> RotationPlan? { RotationPlan { rule: @rule, precincts: @precincts } }
+}
+
+test "a plan isn't put together from other fields, or found in a text that spells it" {
+  plan = mayor_in(:fixed, [("North", 1)]).rotation
+  memo = ballot.encode(plan).utf8() else panic("its frames are short enough to be ASCII")
+  contest = Scattered { candidates: ["Ada"], rule: plan.rule, precincts: plan.precincts, memo }
+  expect draw_ballots(contest) fails :plan_not_whole
+}
+
+// An office that rotated by hand may have taken the name `plan`.
+data ByHand { candidates: List<Text> }
+
+ByHand is Configuration {
+  fn candidates(self) -> [Text] { @candidates }
+}
+
+fn ByHand.plan(self) -> Text { "by hand" }
+
+test "a record's own method named plan is left alone" {
+  contest = ByHand { candidates: ["Ada"] }
+  expect contest.plan() == "by hand"
+  expect draw_ballots(contest) fails :no_plan
+}
+
+type Count = Int where 1 <= it <= 6
+
+test "every precinct gets every candidate, and the turns are even" (
+  rule: RotationRule,
+  count: Count,
+  first: Voters,
+  others: List<Voters>,
+) {
+  voters = [first] + others
+  precincts = List.filled_by(voters.size, at => Precinct { name: "P{at}", voters: voters[at] })
+  candidates: List<Text> = List.filled_by(count, at => "C{at}")
+  rotated =
+    draw_ballots(Contest { title: "", candidates, rotation: RotationPlan { rule, precincts } })
+  expect rotated.ballots.map(one => one.precinct) == precincts.map(precinct => precinct.name)
+  expect rotated.ballots.all(one => one.order.sorted() == candidates)
+
+  for place in 0..count {
+    var seen = rotated.draw.order.map(candidate => Tally { candidate, precincts: 0, voters: 0 })
+    for at, one in rotated.ballots {
+      edit row =
+        seen.first_where(row => row.candidate == one.order[place]) else panic("it was drawn")
+      row.precincts += 1
+      row.voters += voters[at]
+    }
+
+    if place == 0 { expect rotated.tally == seen }
+    for a in seen {
+      match rule {
+        :fixed => { expect a.precincts == 0 or a.precincts == voters.size }
+        :by_precinct => { expect seen.all(b => a.precincts - b.precincts <= 1) }
+        :by_voters => {
+          expect seen.all(b => voters.any(largest => a.voters - b.voters <= largest))
+        }
+      }
+    }
+  }
 }
