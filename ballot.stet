@@ -12,7 +12,7 @@ part forms/records
 part forms/variants
 part forms/lists
 part forms/sets, forms/maps
-part ballots
+part ballots, findings
 
 import sha256
 import type_parts

@@ -1,0 +1,121 @@
+import ballot {
+  Ballot, Configuration, Finding, Mismatch, PlanRefusal, RotationRule, Undecodable, check,
+  draw_ballots,
+}
+import u128
+import ./contests { Contest, Race, WithoutFirst, WithoutHarbor, mayor, mayor_in, race }
+
+// Checks some ballots beside the right bytes, seed and order.
+fn check_ballots(contest: Contest, ballots: [Ballot<Text>]) -> List<Finding<Text>> {
+  drawn = ballot.draw(contest)
+  check<Contest>(drawn.encoding, drawn.seed, drawn.order, ballots)
+}
+
+fn ballot_of(precinct: Str, take order: List<Text>) -> Ballot<Text> { Ballot { precinct, order } }
+
+test "what the office's call gives has no findings, in any sequence" {
+  contest = mayor(each(RotationRule.all))
+  ballots = draw_ballots(contest).ballots
+  expect check_ballots(contest, ballots) == []
+  expect check_ballots(contest, ballots.reversed()) == []
+}
+
+test "a wrong seed is one finding, which gives the right one" {
+  rotated = draw_ballots(mayor(:by_precinct))
+  findings = check<Contest>(rotated.draw.encoding, u128.zero, rotated.draw.order, rotated.ballots)
+  expect findings is [:wrong_seed(seed)] and seed.hex(32) == "c22e30d7dc93f7c584fa6c583fcfa584"
+}
+
+test "a record with no plan is checked on its seed and order, and has no precincts" {
+  encoding = ballot.encode(race())
+  seed = u128.U128 { high: 0x499c_bd7e_4fd0_37c2, low: 0xba36_f0b7_057d_4c6a }
+  order: List<Text> = ["Ben", "Ada", "Cleo"]
+  expect check<Race>(encoding, seed, order) == []
+  expect check<Race>(encoding, u128.zero, order + ["Zed"], [ballot_of("North", order)]) == [
+    :wrong_seed(seed),
+    :wrong_order(Mismatch { place: 4, expected: none, found: "Zed" }),
+    :not_in_plan("North"),
+  ]
+
+  empty = ballot.draw(Race { ..race(), candidates: [] })
+  expect check<Race>(empty.encoding, empty.seed, []) == []
+}
+
+fn six_findings() -> List<Finding<Text>> {
+  drawn = ballot.draw(mayor(:by_precinct))
+  order: List<Text> = ["Ben", "Cleo", "Ada"]
+  check<Contest>(drawn.encoding, drawn.seed, order, [
+    ballot_of("Docks", ["Ben", "Ada", "Cleo"]),
+    ballot_of("Harbor", ["Ada", "Cleo"]),
+    ballot_of("West", ["Ben", "Ada", "Cleo"]),
+    ballot_of("South", ["Cleo", "Ada", "Ben"]),
+    ballot_of("West", ["Ben", "Ada", "Cleo"]),
+    ballot_of("North", ["Ben", "Ada", "Cleo"]),
+  ])
+}
+
+test "every finding is returned, in its order" {
+  expect six_findings() == [
+    :wrong_order(Mismatch { place: 2, expected: "Ada", found: "Cleo" }),
+    :missing("East"),
+    :wrong_ballot("South", Mismatch { place: 2, expected: "Ben", found: "Ada" }),
+    :repeated("West"),
+    :wrong_ballot("Harbor", Mismatch { place: 3, expected: "Ben", found: none }),
+    :not_in_plan("Docks"),
+  ]
+}
+
+test "a repeated precinct's ballots aren't compared, and an unknown name is given once" {
+  names = ["Zoo", "North", "Docks", "Zoo", "North", "north", "North"]
+  expect check_ballots(mayor_in(:fixed, [("North", 1)]), names.map(name => ballot_of(name, [])))
+    == [:repeated("North"), :not_in_plan("Zoo"), :not_in_plan("Docks"), :not_in_plan("north")]
+}
+
+// Returns why some bytes can't be checked.
+fn reason<T: ballot.Rotated>(encoding: [u8]) -> Text {
+  _ = check<T>(encoding, ballot.seed_of(encoding), []) catch failure { return "{failure}" }
+  "they were checked"
+}
+
+test "bytes that don't decode are a failure that says why" {
+  encoding = ballot.encode(mayor(:by_precinct))
+  cut = encoding[..encoding.size - 1]
+  expect check<Contest>(cut, u128.zero, []) fails Undecodable { reason: :wrong_type }
+  expect reason<Contest>(cut) == "the bytes are damaged, or aren't this type of record"
+  expect reason<Contest>(encoding.replace("i900", "i090"))
+    == "the bytes aren't the canonical encoding of their record"
+}
+
+test "so are the bytes of a record that would be refused" {
+  north_twice = ballot.encode(mayor_in(:by_precinct, [("North", 900), ("North", 200)]))
+  expect check<Contest>(north_twice, u128.zero, []) fails PlanRefusal.repeated_precinct("North")
+  expect reason<Contest>(ballot.encode(mayor_in(:fixed, []))) == "the plan has no precincts"
+  expect reason<Contest>(ballot.encode(Contest { ..mayor(:fixed), candidates: [] }))
+    == "the contest has no candidates"
+
+  encoding = ballot.encode(mayor(:by_precinct))
+  expect reason<WithoutFirst>(encoding) == "the candidates aren't one whole list in the record"
+  expect reason<WithoutHarbor>(encoding) == "the plan isn't one whole plan in the record"
+}
+
+test "a precinct can't have more than a billion voters" {
+  encoding = ballot.encode(mayor_in(:by_voters, [("North", 1_000_000_000)]))
+  expect reason<Contest>(encoding) == "they were checked"
+  beyond = encoding.replace("i1000000000", each("i1000000001", "i-000000001"))
+  expect check<Contest>(beyond, u128.zero, []) fails Undecodable { reason: :wrong_type }
+}
+
+test "no change to one byte passes the check, or stops the observer" {
+  rotated = draw_ballots(mayor(:by_voters))
+  for at in 0..rotated.draw.encoding.size {
+    var damaged = copy rotated.draw.encoding
+    damaged[at] ^= 1
+    findings = check<Contest>(
+      damaged, rotated.draw.seed, rotated.draw.order, rotated.ballots,
+    ) catch _ {
+      continue
+    }
+
+    expect findings.first() is some(:wrong_seed(_))
+  }
+}
