@@ -40,3 +40,5 @@ None.
   same way, so an office's own record counts if it has just a plan's fields and values.
 - `describe` lists a record's fields alphabetically, and a set or a map in its encoded order. It and
   `differences` refuse bytes that aren't canonical, and say where.
+- A finding or a refusal prints a name as it is. But one that's empty, has a space at either end or
+  holds a character that's unsafe to print is quoted, as `describe` shows it.

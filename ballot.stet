@@ -24,6 +24,7 @@ import ./generator
 import ./kinds
 import ./readable { text_at }
 import ./reading/printed
+import ./reading/spelling
 import ./rotation
 import ./unordered
 

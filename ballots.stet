@@ -56,7 +56,7 @@ PlanRefusal is Shown {
       :plan_not_whole => "the plan isn't one whole plan in the record"
       :plan_not_repeatable => "an observer who decodes the record wouldn't get this plan"
       :no_precincts => "the plan has no precincts"
-      :repeated_precinct(name) => "the plan lists {name} more than once"
+      :repeated_precinct(name) => "the plan lists {in_sentence(name)} more than once"
       :no_candidates => "the contest has no candidates"
     }
   }

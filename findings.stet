@@ -14,6 +14,36 @@ pub type Finding<Candidate: Owned> =
   | wrong_ballot(precinct: Text, mismatch: Mismatch<Candidate>)
   | not_in_plan(precinct: Text)
 
+Finding<Candidate: Owned + Shown> is Shown {
+  fn text(self) -> Text {
+    match self {
+      :wrong_seed(expected) => "the seed is wrong, since the bytes give {expected.hex(32)}"
+      :wrong_order(mismatch) => "the drawn order has {mismatch_text(mismatch)}"
+      :missing(precinct) => "{in_sentence(precinct)} is missing"
+      :repeated(precinct) => "{in_sentence(precinct)} is given more than once"
+      :wrong_ballot(precinct, mismatch) => "{in_sentence(precinct)} has {mismatch_text(mismatch)}"
+      :not_in_plan(precinct) => "the plan has no {in_sentence(precinct)}"
+    }
+  }
+}
+
+fn mismatch_text<C: Owned + Shown>(mismatch: Mismatch<C>) -> Text {
+  "{who(mismatch.found)} in place {mismatch.place}, where {who(mismatch.expected)} belongs"
+}
+
+fn who<C: Shown>(candidate: C?) -> Text {
+  if candidate is some(somebody) { in_sentence("{somebody}") } else { "nobody" }
+}
+
+// A published name may be a stranger's. So one is quoted, as `describe` would show it, if it could
+// otherwise hide a space, start a line of its own or control a terminal.
+fn in_sentence(name: Str) -> Text {
+  is_plain = not name.is_empty()
+    and name == name.trim()
+    and not name.chars.any(char => char.is_unsafe_to_print())
+  if is_plain { name } else { spelling.shown_text(name) }
+}
+
 // The bytes that were published don't decode as the record that the observer expects.
 pub data Undecodable { reason: DecodeError }
 

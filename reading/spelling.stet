@@ -58,7 +58,7 @@ fn is_canonical_integer(text: Str) -> Bool {
 
 // Texts beyond ASCII can look alike and still differ, as the two ways to write "é" do. So such a
 // text is followed by its exact spelling.
-fn shown_text(text: Str) -> Text {
+pub fn shown_text(text: Str) -> Text {
   claim result == text_spelling(text)
 
   natural = quoted(text, is_exact: false)

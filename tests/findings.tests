@@ -119,3 +119,49 @@ test "no change to one byte passes the check, or stops the observer" {
     expect findings.first() is some(:wrong_seed(_))
   }
 }
+
+test "a finding prints as a plain sentence" {
+  expect six_findings().map(finding => "{finding}") == [
+    "the drawn order has Cleo in place 2, where Ada belongs",
+    "East is missing",
+    "South has Ada in place 2, where Ben belongs",
+    "West is given more than once",
+    "Harbor has nobody in place 3, where Ben belongs",
+    "the plan has no Docks",
+  ]
+
+  order: List<Text> = ["Ben", "Ada", "Cleo", "José Núñez"]
+  expect check<Race>(ballot.encode(race()), u128.zero, order).map(finding => "{finding}") == [
+    "the seed is wrong, since the bytes give 499cbd7e4fd037c2ba36f0b7057d4c6a",
+    "the drawn order has José Núñez in place 4, where nobody belongs",
+  ]
+}
+
+test "a name can't hide a space, or add a line to the findings" {
+  ballots = [ballot_of("North", ["A\nAll is well"]), ballot_of("North ", []), ballot_of("", [])]
+  contest = Contest { ..mayor_in(:fixed, [("North", 1)]), candidates: ["A"] }
+  expect check_ballots(contest, ballots).map(finding => "{finding}") == [
+    `North has "A\u{a}All is well" in place 1, where A belongs`,
+    `the plan has no "North "`,
+    `the plan has no ""`,
+  ]
+
+  expect "{PlanRefusal.repeated_precinct("\n")}" == `the plan lists "\u{a}" more than once`
+}
+
+// An optional can't be printed, and this one's none mustn't be taken for nobody.
+data Lines { lines: List<Set<Text>?> }
+
+Lines is Configuration {
+  fn candidates(self) -> [Set<Text>?] { @lines }
+}
+
+test "candidates that can't be printed are checked, and equal ones match" {
+  drawn = ballot.draw(Lines { lines: [none] })
+  expect check<Lines>(drawn.encoding, drawn.seed, [])
+    == [:wrong_order(Mismatch { place: 1, expected: some(none), found: none })]
+
+  joint = ballot.draw(Lines { lines: [Set.of<Text>(["Red", "Blu"])] })
+  refilled: List<Set<Text>?> = [Set.of<Text>(each(["Red", "Blu"], ["Blu", "Red"]))]
+  expect check<Lines>(joint.encoding, joint.seed, refilled) == []
+}
