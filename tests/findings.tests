@@ -165,3 +165,76 @@ test "candidates that can't be printed are checked, and equal ones match" {
   refilled: List<Set<Text>?> = [Set.of<Text>(each(["Red", "Blu"], ["Blu", "Red"]))]
   expect check<Lines>(joint.encoding, joint.seed, refilled) == []
 }
+
+// With so few names, random slips often meet in one precinct.
+type Name = north | east | south | docks | zoo
+type Who = ada | ben | cleo | zed
+
+type Slip =
+  | drop(Name)
+  | add(Name, List<Who>)
+  | reprint(Name, List<Who>)
+  | swap_ends(Name)
+  | move_first_to_end
+
+fn names_of(people: [Who]) -> List<Text> { people.map(who => Text(who.name)) }
+
+fn with_slips(take ballots: List<Ballot<Text>>, slips: [Slip]) -> List<Ballot<Text>> {
+  for slip in slips {
+    match slip {
+      :drop(name) => ballots.retain(one => one.precinct != name.name)
+      :add(name, people) => ballots.push(ballot_of(name.name, names_of(people)))
+      :reprint(name, people) => for edit one in ballots {
+        if one.precinct == name.name { one.order = names_of(people) }
+      }
+      :swap_ends(name) => for edit one in ballots {
+        if one.precinct == name.name and one.order.size > 0 {
+          one.order.swap(0, one.order.size - 1)
+        }
+      }
+      :move_first_to_end => if ballots.size > 0 { ballots.push(ballots.remove(0)) }
+    }
+  }
+
+  ballots
+}
+
+fn slow_mismatch(expected: [Text], found: [Text]) -> Mismatch<Text> {
+  var place = 1
+  while expected.first_items(place) == found.first_items(place) { place += 1 }
+  Mismatch { place, expected: expected.get(place - 1), found: found.get(place - 1) }
+}
+
+// The findings about ballots, as README.md words them.
+fn slow_findings(right: [Ballot<Text>], given: [Ballot<Text>]) -> List<Finding<Text>> {
+  var findings = List<Finding<Text>>()
+  for one in right {
+    same = given.filter(other => other.precinct == one.precinct)
+    if same.size == 0 { findings.push(:missing(one.precinct)) }
+    if same.size > 1 { findings.push(:repeated(one.precinct)) }
+    if same.size == 1 and same[0].order != one.order {
+      findings.push(:wrong_ballot(one.precinct, slow_mismatch(one.order, same[0].order)))
+    }
+  }
+
+  for one in given {
+    if right.all(other => other.precinct != one.precinct) {
+      findings.push_unique(:not_in_plan(one.precinct))
+    }
+  }
+
+  findings
+}
+
+test "the check agrees with a slow model" (rule: RotationRule, slips: List<Slip>) {
+  contest = Contest {
+    ..mayor_in(rule, [("north", 200), ("east", 900), ("south", 400)]),
+    candidates: ["ada", "ben", "cleo", "ada"],
+  }
+
+  right = draw_ballots(contest).ballots
+  given = with_slips(right, slips)
+  findings = check_ballots(contest, given)
+  expect findings == slow_findings(right, given)
+  expect findings.is_empty() == (given.size == right.size and right.all(one => given.has(one)))
+}
