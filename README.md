@@ -2,7 +2,8 @@
 
 A Stet package that draws the order of the candidates on a ballot, so that any observer can repeat
 the draw. The office designs its own configuration record. The package encodes it field by field,
-hashes the bytes into a seed, and shuffles the candidates with a published generator.
+hashes the bytes into a seed, and shuffles the candidates with a published generator. It can also
+rotate that order among precincts, and check everything that an office has published.
 
 Add it with `stet add DIR elections/ballot`, where DIR is this folder.
 
@@ -32,6 +33,8 @@ fn main() {
 | Call | What it returns |
 |-|-|
 | `draw(configuration)` | The `encoding`, the `seed` and the `order` |
+| `draw_ballots(configuration)` | That `draw`, each precinct's ballot, and a tally of first places |
+| `check<T>(encoding, seed, order, ballots)` | A finding for each thing that isn't what the bytes give |
 | `encode(configuration)` | The canonical bytes |
 | `decode<T>(encoding)` | The configuration. It fails unless these are exactly its canonical bytes |
 | `seed_of(encoding)` | The 128-bit seed |
@@ -46,12 +49,108 @@ Publish its type and its `candidates` function too, since the bytes don't say wh
 
 **Bytes from a stranger can be made costly to read.** A megabyte can have gigabytes of readable
 lines, and deep nesting can make `decode` slow, or panic, for a type that contains itself. The
-package sets no limits, so put your own around `decode`, `describe` and `differences`:
+package sets no limits, so put your own around `decode`, `describe`, `differences` and `check`:
 
 ```stet
 limits = tasks.Limits { cpu: :total(2s), memory: 256 << 20 }
 lines = tasks.isolated(limits: limits, () => ballot.describe(bytes))
 ```
+
+## Giving each precinct its ballot
+First place wins votes, so a record may hold a `RotationPlan`. It's encoded like any other field, so
+the seed covers it. A line for `Rotated` says which plan in the record applies, or none.
+
+```stet
+import elections/ballot { Configuration, Precinct, Rotated, RotationPlan }
+
+data Contest { title: Text, candidates: List<Text>, rotation: RotationPlan }
+
+Contest is Configuration {
+  fn candidates(self) -> [Text] { @candidates }
+}
+
+Contest is Rotated {
+  fn plan(self) -> RotationPlan? { @rotation }
+}
+
+fn publish() -> ballot.RotatedDraw<Text> {
+  precincts: List<Precinct> = [
+    Precinct { name: "North", voters: 900 },
+    Precinct { name: "East", voters: 200 },
+  ]
+
+  rotation = RotationPlan { rule: :by_voters, precincts }
+  contest = Contest { title: "Mayor", candidates: ["Ada", "Ben", "Cleo"], rotation }
+  rotated = ballot.draw_ballots(contest)
+  Console.print("{rotated.draw.seed.hex(32)}: {rotated.draw.order.join(", ")}")
+  for one in rotated.ballots { Console.print("{one.precinct}: {one.order.join(", ")}") }
+  for row in rotated.tally {
+    Console.print("{row.candidate} is first: precincts {row.precincts}, voters {row.voters}")
+  }
+
+  rotated
+}
+```
+
+A precinct has from 0 to 1,000,000,000 voters, and `ballot.Voters.of(n)` tests a number that you've
+read. A ballot with *shift* k is the drawn order with its first k names moved to the end. With n
+candidates, shifts run from 0 to n − 1, and a name that's listed twice counts as two candidates.
+
+| Rule | Shifts |
+|-|-|
+| `:fixed` | Every precinct has shift 0 |
+| `:by_precinct` | The precincts, as listed, have 0, 1, 2 and so on, starting again after n − 1 |
+| `:by_voters` | Take the precincts from most voters to fewest, ties as listed. Each gets the shift that has the fewest voters so far, ties to the lowest shift |
+
+The ballots follow the plan's list, and the tally follows the drawn order. Where `draw` would panic,
+`draw_ballots` fails with a `DrawRefusal`. It fails with a `PlanRefusal` in these cases, though a
+plain `draw` still works. Both print as a reason.
+- The record has no plan, or no candidates.
+- The plan isn't one whole plan that the record holds, at any depth.
+- An observer who decodes the bytes wouldn't get that plan, as when `plan` takes a map's first.
+- The plan has no precincts, or two of exactly the same name.
+
+## Checking what was published
+An observer needs the record's type, with its lines for `Configuration` and `Rotated`. The ballots
+can be in any sequence, each as `Ballot { precinct, order }`. For a record with no plan, pass none.
+
+```stet
+import codec
+import u128 { U128 }
+
+fn observe(bytes: [u8], seed: Str, order: [Text], ballots: [ballot.Ballot<Text>]) {
+  digits = codec.from_hex(seed) else []
+  if digits.size != 16 { return Console.print("A seed has 32 hex digits.") }
+  number = U128 { high: digits.load_be64(0), low: digits.load_be64(8) }
+
+  findings = ballot.check<Contest>(bytes, number, order, ballots) catch reason {
+    return Console.print("This can't be checked: {reason}.")
+  }
+
+  if findings.is_empty() { Console.print("All is as the bytes give it.") }
+  for finding in findings { Console.print("{finding}") }
+}
+```
+
+Everything is compared with what the bytes alone give. The findings come in this order, except that
+those of the plan's precincts go by its list:
+
+| Finding | How it prints, if the candidates can be printed |
+|-|-|
+| `:wrong_seed(expected)` | the seed is wrong, since the bytes give c22e30d7… |
+| `:wrong_order(mismatch)` | the drawn order has Cleo in place 2, where Ada belongs |
+| `:missing(precinct)` | East is missing |
+| `:repeated(precinct)`, whose ballots aren't compared | West is given more than once |
+| `:wrong_ballot(precinct, mismatch)` | Harbor has nobody in place 3, where Ben belongs |
+| `:not_in_plan(precinct)`, once for each name, as first given | the plan has no Docks |
+
+A `Mismatch` has the first `place` that differs, counting from 1, who is `expected` there and who is
+`found`. Either may be none, for nobody.
+
+`check` fails with `Undecodable` if the bytes don't decode, and with a `DrawRefusal` or a
+`PlanRefusal` if their record would be refused. None of the package's refusals panics there. But the
+type's own code still can, as with `else panic("…")` in `candidates`, and `tasks.isolated` catches
+that too.
 
 ## What a record can hold
 Text, Char, Bool, integers of up to 64 bits, Decimals, Moments, Durations, lists, sets, maps,
@@ -138,6 +237,22 @@ def draw(encoding, candidates):
 ```
 
 With 35 candidates or more there are more orders than seeds, so not every order can come up.
+
+**The ballots.** A plan is a record of `rule` and `precincts`. Its rule is a case that has no values,
+and each precinct is a record of `name` and `voters`. This takes the precincts as pairs of those:
+
+```python
+def ballots(order, rule, precincts):
+    shifts = [0] * len(precincts)
+    if rule == "by_precinct":
+        shifts = [at % len(order) for at in range(len(precincts))]
+    elif rule == "by_voters":
+        totals = [0] * len(order)
+        for at in sorted(range(len(precincts)), key=lambda at: (-precincts[at][1], at)):
+            shifts[at] = totals.index(min(totals))
+            totals[shifts[at]] += precincts[at][1]
+    return [(name, order[k:] + order[:k]) for (name, _), k in zip(precincts, shifts)]
+```
 
 ## What's proved, and what's tested
 The proofs are about calls that return. That each call ends, and has enough stack, isn't proved.

@@ -5,12 +5,11 @@ Only a real importer shows which of the package's proofs a release has to make a
 """
 
 import pathlib
+import re
 import subprocess
 import tempfile
 
 PROGRAM = """
-import elections/ballot { Configuration }
-
 fn larger(a: Int, b: Int) -> Int {
   claim result >= a, result >= b
 
@@ -60,6 +59,19 @@ fn contest() -> Contest {
 }
 """
 
+# The same goes for the ballots and the check, here with such a type as the candidates too.
+ROTATED = """
+data Slate { contests: List<Contest>, rotation: ballot.RotationPlan }
+
+Slate is Configuration {
+  fn candidates(self) -> [Contest] { @contests }
+}
+
+Slate is ballot.Rotated {
+  fn plan(self) -> ballot.RotationPlan? { @rotation }
+}
+"""
+
 # The claims that README.md suggests, and one for any type, rest on the package's own.
 RELIANT = """
 pub data Contest { candidates: List<Text>, wards: Set<Int> }
@@ -101,8 +113,36 @@ EACH_CALL = """
   Console.print("{ballot.draw(decoded) == ballot.draw(contest())}")
 """
 
+CHECK = """
+  precinct = ballot.Precinct { name: "North", voters: 1 }
+  rotation = ballot.RotationPlan { rule: :by_voters, precincts: [precinct] }
+  rotated = ballot.draw_ballots(Slate { contests: [contest()], rotation })
+  drawn = rotated.draw
+  plain = ballot.draw(contest())
+  Console.print("{ballot.check<Slate>(drawn.encoding, drawn.seed, drawn.order, rotated.ballots).size}")
+  Console.print("{ballot.check<Contest>(plain.encoding, plain.seed, plain.order).size}")
+"""
 
-def release_prints(declarations, body):
+# This calls the office's and the observer's functions in README.md.
+OBSERVE = """
+  rotated = publish()
+  drawn = rotated.draw
+  observe(drawn.encoding[1..], drawn.seed.hex(32), drawn.order, rotated.ballots)
+  observe(drawn.encoding, drawn.seed.hex(32), drawn.order, rotated.ballots[1..])
+  observe(drawn.encoding, drawn.seed.hex(32), drawn.order, rotated.ballots)
+"""
+
+
+def readme_program():
+    """Returns the imports and the declarations of README.md's office and observer."""
+    readme = pathlib.Path("README.md").read_text(encoding="utf-8")
+    blocks = re.findall(r"```stet\n(.*?)```", readme, re.S)
+    lines = "".join(b for b in blocks if "fn publish" in b or "fn observe" in b).splitlines(True)
+    imports = "".join(line for line in lines if line.startswith("import "))
+    return imports, "".join(line for line in lines if not line.startswith("import "))
+
+
+def release_prints(declarations, body, imports="import elections/ballot { Configuration }\n"):
     package = pathlib.Path.cwd()
     with tempfile.TemporaryDirectory(prefix="office-") as name:
         folder = pathlib.Path(name)
@@ -115,7 +155,7 @@ def release_prints(declarations, body):
         run("stet", "new", ".", "tool", "empty")
         run("stet", "add", package, "elections/ballot")
         main = f"fn main() {{\n  _ = larger(1, 2){body}}}\n"
-        (folder / "src/main.stet").write_text(PROGRAM + declarations + main)
+        (folder / "src/main.stet").write_text(imports + PROGRAM + declarations + main)
         run("stet", "release")
         return run(folder / "out/main")
 
@@ -125,6 +165,14 @@ def main():
     assert release_prints(NESTED, DRAW) == "823fb4484a032ce545da0bcf0a2bcd0d: Ben, Ada, Cleo"
     assert release_prints(NESTED, ENCODE) == "305"
     assert release_prints(UNPROVABLE, EACH_CALL) == "true"
+    assert release_prints(UNPROVABLE + ROTATED, CHECK) == "0\n0"
+
+    imports, declarations = readme_program()
+    assert release_prints(declarations, OBSERVE, imports).splitlines()[-3:] == [
+        "This can't be checked: the bytes are damaged, or aren't this type of record.",
+        "North is missing",
+        "All is as the bytes give it.",
+    ]
 
 
 main()
