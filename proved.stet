@@ -3,8 +3,9 @@
 // every kind of field between them.
 
 import time
-import ./ballot { Canonical, Configuration, decode, draw, encode }
+import ./ballot { Canonical, Configuration, Rotated, RotationPlan, decode, draw, encode }
 import ./reading/printed
+import ./rotation
 
 pub data Seats { open: Int, total: Int } where open <= total
 pub data Candidate { name: Text, ward: Int }
@@ -128,4 +129,88 @@ pub fn only_equal_encodings_read_alike(a: [u8], b: [u8]) -> Bool {
   theirs = ballot.describe(b) catch _ { return true }
   proof if ours == theirs { printed.determines_encoding(ours, a, b) }
   (ours == theirs) == (a == b)
+}
+
+pub data Election { title: Text, candidates: List<Text>, rotation: RotationPlan }
+
+pub Election is Configuration {
+  fn candidates(self) -> [Text] { @candidates }
+}
+
+pub Election is Rotated {
+  fn plan(self) -> RotationPlan? { @rotation }
+}
+
+// This counts the names on the ballots themselves, so it needs the candidates' names to differ.
+pub fn turns_are_even(election: Election, place: Size, a: Size, b: Size) -> ProofOnly<Bool> {
+  require max(place, max(a, b)) < election.candidates.size
+
+  claim if election.candidates.all_distinct(name => name) { result }
+
+  rotated = ballot.draw_ballots(election) catch _ { return proof_only(true) }
+  order = rotated.draw.order
+  precincts = election.rotation.precincts
+  spec shifts = election.rotation.shifts(order.size)
+  proof permutation_distinct(order, election.candidates, name => name)
+  proof if election.candidates.all_distinct(name => name) {
+    counts_shift(rotated.ballots, precincts, shifts, order, place, a)
+    counts_shift(rotated.ballots, precincts, shifts, order, place, b)
+  }
+
+  proof_only(
+    match election.rotation.rule {
+      :fixed => rotated.ballots.all(one => one.order == order)
+      :by_precinct => precincts_seeing(rotated.ballots, place, order[a])
+          - precincts_seeing(rotated.ballots, place, order[b])
+        <= 1
+      :by_voters => voters_seeing(rotated.ballots, precincts, place, order[a])
+          - voters_seeing(rotated.ballots, precincts, place, order[b])
+        <= rotation.most_voters(precincts)
+    }
+  )
+}
+
+spec fn precincts_seeing(ballots: [ballot.Ballot<Text>], place: Int, name: Text) -> Int {
+  ballots.count(one => one.order.get(place) == name)
+}
+
+spec fn voters_seeing(
+  ballots: [ballot.Ballot<Text>],
+  precincts: [ballot.Precinct],
+  place: Int,
+  name: Text,
+) -> Int {
+  range_list(0, precincts.size)
+    .sum(
+      at => if 0 <= at < min(ballots.size, precincts.size)
+          and ballots[at].order.get(place) == name {
+        precincts[at].voters
+      } else {
+        0
+      }
+    )
+}
+
+// Just one shift puts a candidate in a place.
+proof fn counts_shift(
+  ballots: [ballot.Ballot<Text>],
+  precincts: [ballot.Precinct],
+  shifts: [Int],
+  order: [Text],
+  place: Int,
+  drawn: Int,
+) {
+  spec shift = if drawn >= place { drawn - place } else { drawn - place + order.size }
+
+  require 0 <= place < order.size, 0 <= drawn < order.size, order.all_distinct(name => name)
+  require ballots.size == shifts.size, precincts.size == shifts.size
+  require every at, one in ballots { rotation.is_shifted(one.order, order, shifts[at]) }
+
+  claim precincts_seeing(ballots, place, order[drawn]) == shifts.count_of(shift)
+  claim voters_seeing(ballots, precincts, place, order[drawn])
+    == rotation.voters_with(precincts, shifts, shift)
+
+  prove every at, one in ballots {
+    (one.order.get(place) == order[drawn]) == (shifts[at] == shift)
+  }
 }

@@ -102,6 +102,11 @@ fn shifts_by_voters(precincts: [Precinct], count: Size) -> List<Int> {
   shifts
 }
 
+// Whether a plan can give ballots to a contest with `count` candidates.
+pub spec fn Plan.is_usable(self, count: Int) -> Bool {
+  count > 0 and @precincts.size > 0 and @precincts.all_distinct(precinct => precinct.name)
+}
+
 pub spec fn is_shifted<T: Exact>(ballot: [T], order: [T], shift: Int) -> Bool {
   0 <= shift < order.size and identical(ballot, order[shift..] + order[..shift])
 }
