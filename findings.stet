@@ -65,49 +65,154 @@ pub fn check<T: Rotated>(
   order: [T.Candidate],
   ballots: [Ballot<T.Candidate>] = [],
 ) -> List<Finding<T.Candidate>> fails Undecodable | DrawRefusal | PlanRefusal {
+  // Nothing is found exactly when all that was published is what the bytes give.
+  claim if succeeds {
+    record = decode<T>(encoding)
+    right = generator.shuffled(record.candidates(), seed_of(encoding))
+    result.is_empty()
+      == (seed == seed_of(encoding) and order == right and match record.plan() {
+        some(plan) => are_right_ballots(ballots, right, plan.precincts, plan.shifts(right.size))
+        none => ballots.is_empty()
+      })
+  }
+
   configuration = decode<T>(encoding) catch reason { fail Undecodable { reason } }
   drawn = try_draw(configuration)
-  plan = checked_plan(configuration, encoding)
 
   var findings = List<Finding<T.Candidate>>()
   if seed != drawn.seed { findings.push(:wrong_seed(drawn.seed)) }
   if first_mismatch(drawn.order, order) is some(mismatch) { findings.push(:wrong_order(mismatch)) }
 
-  // This has the positions of each name's ballots, with the names as they're first given.
-  given = List.filled_by(ballots.size, at => at).group_by(at => ballots[at].precinct)
-  var planned = Set<Text>()
-  if plan is some(applied) {
-    shifts = applied.shifts(drawn.order.size)
-    for at, precinct in applied.precincts {
-      name = precinct.name
-      planned.put(name)
-      match given.get(name) {
-        none => findings.push(:missing(name))
-        some([only]) => {
-          // The right ballots are made one at a time, as short bytes can stand for very many.
-          expected = rotation.shifted(drawn.order, shifts[at])
-          if first_mismatch(expected, ballots[only].order) is some(mismatch) {
-            findings.push(:wrong_ballot(name, mismatch))
-          }
+  findings + match checked_plan(configuration, encoding) {
+    some(plan) => check_ballots(ballots, drawn.order, plan.precincts, plan.shifts(drawn.order.size))
+    none => check_ballots(ballots, drawn.order, [], [])
+  }
+}
+
+fn check_ballots<C: Owned + Equal + Copy>(
+  ballots: [Ballot<C>],
+  drawn: [C],
+  precincts: [Precinct],
+  shifts: [Int],
+) -> List<Finding<C>> {
+  require shifts.size == precincts.size, every shift in shifts { 0 <= shift < drawn.size }
+
+  claim result.is_empty() == are_right_ballots(ballots, drawn, precincts, shifts)
+  claim if precincts.is_empty() and ballots.first() is not none { not result.is_empty() }
+
+  given = positions_by_name(ballots)
+  var findings = List<Finding<C>>()
+  for at, precinct in precincts {
+    invariant findings.is_empty()
+      == every i in 0..at { is_given_once(ballots, precincts[i].name, drawn, shifts[i]) }
+
+    name = precinct.name
+    match given.get(name) {
+      none => findings.push(:missing(name))
+      some([only]) => {
+        // The right ballots are made one at a time, as short bytes can stand for very many.
+        expected = rotation.shifted(drawn, shifts[at])
+        if first_mismatch(expected, ballots[only].order) is some(mismatch) {
+          findings.push(:wrong_ballot(name, mismatch))
         }
-        else => findings.push(:repeated(name))
       }
+      else => findings.push(:repeated(name))
     }
   }
 
-  for name, _ in given {
-    if not planned.has(name) { findings.push(:not_in_plan(name)) }
+  findings + names_not_in(precincts, ballots).map(name => Finding<C>.not_in_plan(name))
+}
+
+// Returns each name that has a ballot and no precinct, once, as first given.
+fn names_not_in<C: Owned>(precincts: [Precinct], ballots: [Ballot<C>]) -> List<Text> {
+  claim result.is_empty() == are_all_planned(ballots, precincts)
+
+  planned = Set.of(precincts.map(precinct => precinct.name))
+  var others = Set<Text>()
+  for at, one in ballots {
+    invariant others.is_empty() == are_all_planned(ballots[..at], precincts)
+
+    if not planned.has(one.precinct) { others.put(one.precinct) }
   }
 
-  findings
+  others.keys()
+}
+
+// Returns where each name's ballots are.
+fn positions_by_name<C: Owned>(ballots: [Ballot<C>]) -> Map<Text, List<Int>> {
+  claim every one in ballots { result.has(one.precinct) }
+  claim every name, positions in result {
+    positions.size > 0
+      and positions.size == ballots.count(one => one.precinct == name)
+      and every at in positions { 0 <= at < ballots.size and ballots[at].precinct == name }
+  }
+
+  var given = Map<Text, List<Int>>()
+  for at, one in ballots {
+    invariant every name: Text {
+      given.has(name) == (ballots[..at].count(each => each.precinct == name) > 0)
+    }
+
+    invariant every name, positions in given {
+      positions.size == ballots[..at].count(each => each.precinct == name)
+        and every i in positions { 0 <= i < at and ballots[i].precinct == name }
+    }
+
+    given.get_or_insert(one.precinct, []).push(at)
+  }
+
+  given
 }
 
 fn first_mismatch<C: Owned + Equal + Copy>(expected: [C], found: [C]) -> Mismatch<C>? {
+  claim (result is none) == (expected == found)
+  claim if result is some(mismatch) {
+    1 <= mismatch.place <= min(expected.size, found.size) + 1
+      and expected[..mismatch.place - 1] == found[..mismatch.place - 1]
+      and mismatch.expected == expected.get(mismatch.place - 1)
+      and mismatch.found == found.get(mismatch.place - 1)
+      and mismatch.expected != mismatch.found
+  }
+
   for at in 0..max(expected.size, found.size) {
+    invariant at <= min(expected.size, found.size), every i in 0..at { expected[i] == found[i] }
+
     if expected.get(at) != found.get(at) {
       return Mismatch { place: at + 1, expected: expected.get(at), found: found.get(at) }
     }
   }
 
   none
+}
+
+// Whether these are one ballot for each precinct, with its shift, and no others.
+pub spec fn are_right_ballots<C: Owned + Equal>(
+  ballots: [Ballot<C>],
+  drawn: [C],
+  precincts: [Precinct],
+  shifts: [Int],
+) -> Bool {
+  shifts.size == precincts.size
+    and (every at, precinct in precincts {
+      is_given_once(ballots, precinct.name, drawn, shifts[at])
+    })
+    and are_all_planned(ballots, precincts)
+}
+
+spec fn are_all_planned<C: Owned>(ballots: [Ballot<C>], precincts: [Precinct]) -> Bool {
+  every one in ballots { precincts.any(precinct => precinct.name == one.precinct) }
+}
+
+// Whether just one of the ballots is for this precinct, and it has this shift.
+spec fn is_given_once<C: Owned + Equal>(
+  ballots: [Ballot<C>],
+  name: Text,
+  drawn: [C],
+  shift: Int,
+) -> Bool {
+  0 <= shift < drawn.size
+    and ballots.count(one => one.precinct == name) == 1
+    and any one in ballots {
+      one.precinct == name and one.order == drawn[shift..] + drawn[..shift]
+    }
 }

@@ -3,7 +3,10 @@
 // every kind of field between them.
 
 import time
-import ./ballot { Canonical, Configuration, Rotated, RotationPlan, decode, draw, encode }
+import u128 { U128 }
+import ./ballot {
+  Ballot, Canonical, Configuration, Precinct, Rotated, RotationPlan, decode, draw, encode,
+}
 import ./reading/printed
 import ./rotation
 
@@ -170,31 +173,24 @@ pub fn turns_are_even(election: Election, place: Size, a: Size, b: Size) -> Proo
   )
 }
 
-spec fn precincts_seeing(ballots: [ballot.Ballot<Text>], place: Int, name: Text) -> Int {
+spec fn precincts_seeing(ballots: [Ballot<Text>], place: Int, name: Text) -> Int {
   ballots.count(one => one.order.get(place) == name)
 }
 
 spec fn voters_seeing(
-  ballots: [ballot.Ballot<Text>],
-  precincts: [ballot.Precinct],
+  ballots: [Ballot<Text>],
+  precincts: [Precinct],
   place: Int,
   name: Text,
 ) -> Int {
-  range_list(0, precincts.size)
-    .sum(
-      at => if 0 <= at < min(ballots.size, precincts.size)
-          and ballots[at].order.get(place) == name {
-        precincts[at].voters
-      } else {
-        0
-      }
-    )
+  range_list(0, min(ballots.size, precincts.size))
+    .sum(at => if ballots[at].order.get(place) == name { precincts[at].voters } else { 0 })
 }
 
 // Just one shift puts a candidate in a place.
 proof fn counts_shift(
-  ballots: [ballot.Ballot<Text>],
-  precincts: [ballot.Precinct],
+  ballots: [Ballot<Text>],
+  precincts: [Precinct],
   shifts: [Int],
   order: [Text],
   place: Int,
@@ -212,5 +208,87 @@ proof fn counts_shift(
 
   prove every at, one in ballots {
     (one.order.get(place) == order[drawn]) == (shifts[at] == shift)
+  }
+}
+
+// The check finds nothing exactly when what was published is what the office's call gives for those
+// bytes, with the ballots in any sequence. It fails exactly when that call gives nothing.
+pub fn only_the_right_ballots_pass(
+  encoding: [u8],
+  seed: U128,
+  order: [Text],
+  ballots: [Ballot<Text>],
+) -> ProofOnly<Bool> {
+  claim result
+
+  checked = some(ballot.check<Election>(encoding, seed, order, ballots)) catch _ { none }
+  election = decode<Election>(encoding) catch _ { return proof_only(checked is none) }
+  right = ballot.draw_ballots(election) catch _ { return proof_only(checked is none) }
+  findings = checked else return proof_only(false)
+
+  spec shifts = election.rotation.shifts(right.draw.order.size)
+  proof matches_office(
+    ballots, right.ballots, right.draw.order, election.rotation.precincts, shifts,
+  )
+  proof_only(
+    findings.is_empty()
+      == (seed == right.draw.seed
+        and order == right.draw.order
+        and has_each_once(ballots, right.ballots))
+  )
+}
+
+// A Slate has no plan, so nothing passes but its seed and its order.
+pub fn only_the_right_draw_passes(
+  slate: Slate,
+  seed: U128,
+  order: [Candidate],
+  ballots: [Ballot<Candidate>],
+) -> Bool {
+  claim result
+
+  right = draw(slate)
+  findings = ballot.check<Slate>(right.encoding, seed, order, ballots) catch _ { return true }
+  findings.is_empty() == (seed == right.seed and order == right.order and ballots.is_empty())
+}
+
+spec fn has_each_once(given: [Ballot<Text>], right: [Ballot<Text>]) -> Bool {
+  (every one in right { given.count(other => other == one) == 1 })
+    and every one in given { right.has(one) }
+}
+
+proof fn matches_office(
+  given: [Ballot<Text>],
+  right: [Ballot<Text>],
+  order: [Text],
+  precincts: [Precinct],
+  shifts: [Int],
+) {
+  require right.size == shifts.size, precincts.size == shifts.size
+  require precincts.all_distinct(precinct => precinct.name)
+  require every at, one in right {
+    one.precinct == precincts[at].name and rotation.is_shifted(one.order, order, shifts[at])
+  }
+
+  claim ballot.are_right_ballots(given, order, precincts, shifts) == has_each_once(given, right)
+
+  if has_each_once(given, right) {
+    prove every at, one in right {
+      given.count(other => other.precinct == precincts[at].name) == 1
+    } by {
+      count_same(given, other => other.precinct == precincts[at].name, other => other == one)
+    }
+
+    prove every one in right { given.has(one) }
+    prove ballot.are_right_ballots(given, order, precincts, shifts)
+  } else if ballot.are_right_ballots(given, order, precincts, shifts) {
+    prove every one in right { given.has(one) }
+    prove every at, one in right {
+      every other in given { (other.precinct == precincts[at].name) == (other == one) }
+    }
+
+    prove every at, one in right { given.count(other => other == one) == 1 } by {
+      count_same(given, other => other.precinct == precincts[at].name, other => other == one)
+    }
   }
 }
