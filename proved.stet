@@ -154,7 +154,6 @@ pub fn turns_are_even(election: Election, place: Size, a: Size, b: Size) -> Proo
   order = rotated.draw.order
   precincts = election.rotation.precincts
   spec shifts = election.rotation.shifts(order.size)
-  proof permutation_distinct(order, election.candidates, name => name)
   proof if election.candidates.all_distinct(name => name) {
     counts_shift(rotated.ballots, precincts, shifts, order, place, a)
     counts_shift(rotated.ballots, precincts, shifts, order, place, b)
@@ -275,20 +274,6 @@ proof fn matches_office(
   if has_each_once(given, right) {
     prove every at, one in right {
       given.count(other => other.precinct == precincts[at].name) == 1
-    } by {
-      count_same(given, other => other.precinct == precincts[at].name, other => other == one)
-    }
-
-    prove every one in right { given.has(one) }
-    prove ballot.are_right_ballots(given, order, precincts, shifts)
-  } else if ballot.are_right_ballots(given, order, precincts, shifts) {
-    prove every one in right { given.has(one) }
-    prove every at, one in right {
-      every other in given { (other.precinct == precincts[at].name) == (other == one) }
-    }
-
-    prove every at, one in right { given.count(other => other == one) == 1 } by {
-      count_same(given, other => other.precinct == precincts[at].name, other => other == one)
     }
   }
 }

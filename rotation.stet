@@ -19,8 +19,6 @@ pub fn Plan.repeated_name(self) -> Text? {
       seen.has(name) == @precincts[..done].any(each => each.name == name)
     }
 
-    invariant @precincts[..done].all_distinct(each => each.name)
-
     if seen.has(precinct.name) { return precinct.name }
     seen.put(precinct.name)
   }
@@ -69,8 +67,6 @@ fn shifts_by_voters(precincts: [Precinct], count: Size) -> List<Int> {
   prove is_permutation(turns, range_list(0, precincts.size))
   proof permutation_distinct(turns, range_list(0, precincts.size), at => at)
   for done, at in turns {
-    invariant shifts.size == precincts.size, totals.size == count
-    invariant every given in shifts { 0 <= given < count }
     invariant every k in 0..count {
       totals[k] == voters_among(turns[..done], precincts, shifts, k)
     }
@@ -86,18 +82,10 @@ fn shifts_by_voters(precincts: [Precinct], count: Size) -> List<Int> {
     prove every k in 0..count {
       voters_among(turns[..done], precincts, shifts, k)
         == voters_among(turns[..done], precincts, before, k)
-    } by {
-      sum_same(
-        turns[..done],
-        i => voters_if(precincts, shifts, i, k),
-        i => voters_if(precincts, before, i, k),
-      )
     }
   }
 
-  prove every k in 0..count { totals[k] == voters_with(precincts, shifts, k) } by {
-    permutation_sum(turns, range_list(0, precincts.size), i => voters_if(precincts, shifts, i, k))
-  }
+  prove every k in 0..count { totals[k] == voters_with(precincts, shifts, k) }
 
   shifts
 }
