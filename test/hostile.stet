@@ -1,10 +1,20 @@
 // Gives the package bytes that are made to be costly, under the limits that README.md suggests, and
 // expects the program to outlive each.
 
-import ballot
+import ballot { Configuration, Precinct, Rotated, RotationPlan }
 import tasks
 
 type Plan = fixed | in_turn(List<Plan>)
+
+data Contest { candidates: List<Int>, rotation: RotationPlan }
+
+Contest is Configuration {
+  fn candidates(self) -> [Int] { @candidates }
+}
+
+Contest is Rotated {
+  fn plan(self) -> RotationPlan? { @rotation }
+}
 
 const limits = tasks.Limits { cpu: :total(2s), memory: 256 << 20 }
 
@@ -20,6 +30,15 @@ fn main() {
   // This is a megabyte, and each of its lines would repeat the key.
   wide = ballot.encode(Map.of_pairs([("k".repeat(500_000), List.filled(50_000, true))]))
   check(is_stopped(() => { _ = ballot.differences(honest, wide) }), "a long key is stopped")
+
+  // These three megabytes stand for 16 gigabytes of ballots, which the check has no need to make.
+  precincts = List.filled_by(10_000, at => Precinct { name: "P{at}", voters: 1 })
+  rotation = RotationPlan { rule: :by_precinct, precincts }
+  vast = ballot.draw(Contest { candidates: List.filled(200_000, 0), rotation })
+  check(
+    not is_stopped(() => { _ = ballot.check<Contest>(vast.encoding, vast.seed, []) }),
+    "a vast plan is checked",
+  )
 }
 
 fn is_stopped<E: Copy>(work: concurrent fn() fails E) -> Bool fails E {
