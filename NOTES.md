@@ -17,13 +17,14 @@ None.
 10. Calling the package never stops the release of a program whose claims are about something else.
 11. Every precinct in the published plan gets one ballot, with every candidate once.
 12. The turns are even. For any place and any two candidates, `by_precinct` keeps their counts of
-    precincts within one, and `by_voters` keeps their counts of voters within the largest precinct's.
+    precincts within one, and `by_voters` keeps their counts of voters within the largest
+    precinct's.
 13. The check finds nothing exactly when all that was published is what the bytes give.
 14. The package's own refusals never stop a program that checks what was published.
 
 ## Other rules
-- The package applies only its own kind of rotation plan. Rules of an office's own design are encoded
-  like any other field, so they change the seed, but applying them is left to the office.
+- The package applies only its own kind of rotation plan. Rules of an office's own design are
+  encoded like any other field, so they change the seed, but applying them is left to the office.
 - A plain draw never looks at the plan, and may draw an empty list.
 - Precincts' names are compared byte for byte, so "North" and "north" are two, and a name may be
   empty. If several names are repeated, the refusal gives the one whose repeat comes first.

@@ -238,8 +238,9 @@ def draw(encoding, candidates):
 
 With 35 candidates or more there are more orders than seeds, so not every order can come up.
 
-**The ballots.** A plan is a record of `rule` and `precincts`. Its rule is a case that has no values,
-and each precinct is a record of `name` and `voters`. This takes the precincts as pairs of those:
+**The ballots.** A plan is a record of `rule` and `precincts`. Its rule is a case that has no
+values, and each precinct is a record of `name` and `voters`. This takes the precincts as pairs of
+those:
 
 ```python
 def ballots(order, rule, precincts):
@@ -262,8 +263,12 @@ The proofs are about calls that return. That each call ends, and has enough stac
 - `differences` finds nothing exactly when the two encodings are the same. It lists every path whose
   lines disagree, with what each side has there, and no others.
 - Both refuse just the bytes that aren't canonical, as reading/outline.stet defines that.
-- `draw`'s search finds a list exactly when it's a whole value in the bytes, as that file divides
-  them up.
+- The search for a list or a plan finds it exactly when it's a whole value in the bytes, as that
+  file divides them up.
+
+**Proved for any plan and any number of candidates:** each precinct has one shift, and under `fixed`
+it's 0. For any two shifts, `by_precinct` keeps their counts of precincts within one, and
+`by_voters` keeps their counts of voters within the largest precinct's.
 
 **Proved for samples.** The prover works on one type at a time, so proved.stet has sample records.
 These are proved for every value of five of them, which between them hold texts, numbers, dates,
@@ -278,11 +283,25 @@ These are proved for every value of two samples, one of which finds its list in 
 This is proved for every value of one sample:
 - A record that has the same fields in another order has the same bytes.
 
-To have them proved for your own record, claim them of it in your program, as above, or as in
-`claim ballot.decode<Contest>(ballot.encode(contest)) == contest`. The prover can't always follow
-those for a type that contains both itself and a map or a set, for a set of tuples, or for a `where`
-about a map's or a set's items. That only stops a release whose own claims rely on this package's.
-Any other program can draw, encode and decode such a type. test/release.py releases some that do.
+These are proved for every value of one sample, which has a plan and lists its candidates as texts:
+- If `draw_ballots` returns, the plan is a whole one in the bytes. Each of its precincts has one
+  ballot, which is the drawn order with that precinct's shift, and so has every candidate once. The
+  tally counts just those ballots.
+- The turns are even on the ballots themselves, for any place and any two candidates. That count
+  goes by name, so it's for lists that have no name twice.
+- For any bytes, `check` finds nothing exactly when it's given the seed, the order and the ballots
+  that `draw_ballots` gives for their record, in any sequence. It fails exactly when the bytes don't
+  decode or that call fails.
+
+For one sample that has no plan, a `check` that doesn't fail finds nothing exactly when it's given
+`draw`'s seed and order, and no ballots.
+
+To have the laws of the encoding and the draw proved for your own record, claim them of it in your
+program, as above, or as in `claim ballot.decode<Contest>(ballot.encode(contest)) == contest`. The
+prover can't always follow those for a type that contains both itself and a map or a set, for a set
+of tuples, or for a `where` about a map's or a set's items. That only stops a release whose own
+claims rely on this package's. Any other program can draw, encode and decode such a type.
+test/release.py releases some that do.
 
 **Checked when your program is built:** that the record holds none of the things that stop the
 build. test/refused.sh tries each of them.
@@ -293,10 +312,18 @@ build. test/refused.sh tries each of them.
 - If the record holds a map or a set, `encode` and `draw` read it back from its bytes. `draw` checks
   that it lists the same candidates. So of two equal records, one may be refused, but they can't
   draw differently.
+- `draw_ballots` and `check` make `draw`'s checks, and the same ones of the plan.
 
 **Only tested:**
 - That the bytes, the seed and the generator are the ones described above. test/observer.py repeats
   draws from the table and the Python on this page.
+- That each precinct's shift is just the one that its rule gives, ties included. test/observer.py
+  repeats ballots from the Python on this page.
+- That `draw_ballots` and `check` accept a record that keeps the rules, give the right reason for
+  one that doesn't, and don't panic.
+- Which findings `check` returns when there are some, their order and how they're printed.
+- That 25,000 precincts with 135 candidates take a few seconds at most. test/precincts.stet tries
+  it.
 - That no place favors a candidate.
 - That the limits above stop costly bytes. test/hostile.stet tries them.
 - That the lists in the bytes are just those in the record, wherever they lie.
