@@ -1,7 +1,11 @@
 # Notes
 
 ## Open questions
-None.
+- A plan may list precincts whose names differ only in case or in spaces at the ends, such as North
+  and NORTH. If the check overlooked that there, it would report the office's own ballots as given
+  more than once, or let one ballot stand for two precincts, against rule 13. Refusing the plan
+  would take away its ballots. So just those precincts are still matched byte for byte, and a third
+  spelling, such as "north", is a name that the plan lacks. Should that get a finding of its own?
 
 ## Rules that must always hold
 1. Anyone who holds an equal record gets the same bytes, the same seed and the same order.
@@ -19,22 +23,27 @@ None.
 12. The turns are even. For any place and any two candidates, `by_precinct` keeps their counts of
     precincts within one, and `by_voters` keeps their counts of voters within the largest
     precinct's.
-13. The check finds nothing exactly when all that was published is what the bytes give.
+13. The check finds nothing exactly when all that was published is what the bytes give. It
+    overlooks a precinct's name's case and the spaces at its ends, where the name still tells which
+    precinct is meant.
 14. The package's own refusals never stop a program that checks what was published.
+15. A finding about one of the plan's precincts spells its name just as the plan does.
 
 ## Other rules
 - The package applies only its own kind of rotation plan. Rules of an office's own design are
   encoded like any other field, so they change the seed, but applying them is left to the office.
 - A plain draw never looks at the plan, and may draw an empty list.
-- Precincts' names are compared byte for byte, so "North" and "north" are two, and a name may be
-  empty. If several names are repeated, the refusal gives the one whose repeat comes first.
+- Within a plan, names are compared byte for byte, so "North" and "north" are two precincts, and a
+  name may be empty. If several names are repeated, the refusal gives the one whose repeat comes
+  first.
+- To the check, a name of nothing but spaces matches the empty name.
 - A record with no plan gets no ballots. In its check, any ballot is for a name that the plan lacks.
 - A published ballot is compared with the order that the bytes give, even if another was published.
 - A name that's listed twice is drawn twice. A list in another order gives another seed.
 - A type's name isn't encoded, nor an integer's width, a Decimal's number of places or a time's
   unit. Renaming a field or a case does change the draw.
 - A field that has its default value is encoded like any other, and `decode` doesn't fill one in.
-- Text is taken byte for byte, with no trimming or Unicode normalization. `describe` follows text
+- Text is encoded byte for byte, with no trimming or Unicode normalization. `describe` follows text
   that isn't ASCII with its exact spelling, so that look-alikes can be told apart.
 - `draw` compares lists by their bytes, so a list of Chars matches the same list of Texts. A list
   that's a map's key or a set's item counts as one that the record holds. A plan is found in the
