@@ -22,6 +22,7 @@ import ./fields
 import ./frames
 import ./generator
 import ./kinds
+import ./matching
 import ./readable { text_at }
 import ./reading/printed
 import ./reading/spelling

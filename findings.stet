@@ -58,7 +58,9 @@ Undecodable is Shown {
 
 // Compares what was published with what its bytes alone give, and returns every finding: first the
 // seed, then the drawn order, the plan's precincts as they're listed, and the names that it lacks.
-// The ballots can be in any sequence. A record that has no plan has no ballots.
+// The ballots can be in any sequence. Their precincts' names may differ from the plan's in case and
+// in spaces at either end, unless only that tells two precincts apart. A record that has no plan
+// has no ballots.
 pub fn check<T: Rotated>(
   encoding: [u8],
   seed: U128,
@@ -100,16 +102,18 @@ fn check_ballots<C: Owned + Equal + Copy>(
   claim result.is_empty() == are_right_ballots(ballots, drawn, precincts, shifts)
   claim if precincts.is_empty() and ballots.first() is not none { not result.is_empty() }
 
-  given = positions_by_name(ballots)
+  names = ballots.map(one => one.precinct)
+  matches = matching.find_each(names, precincts)
+  given = positions_by_precinct(matches, precincts.size)
   var findings = List<Finding<C>>()
   for at, precinct in precincts {
     invariant findings.is_empty()
       == every i in 0..at { is_given_once(ballots, precincts[i].name, drawn, shifts[i]) }
 
     name = precinct.name
-    match given.get(name) {
-      none => findings.push(:missing(name))
-      some([only]) => {
+    match given[at] {
+      [] => findings.push(:missing(name))
+      [only] => {
         // The right ballots are made one at a time, as short bytes can stand for very many.
         expected = rotation.shifted(drawn, shifts[at])
         if first_mismatch(expected, ballots[only].order) is some(mismatch) {
@@ -120,45 +124,42 @@ fn check_ballots<C: Owned + Equal + Copy>(
     }
   }
 
-  findings + names_not_in(precincts, ballots).map(name => Finding<C>.not_in_plan(name))
+  findings + unmatched(names, matches).map(name => Finding<C>.not_in_plan(name))
 }
 
-// Returns each name that has a ballot and no precinct, once, as first given.
-fn names_not_in<C: Owned>(precincts: [Precinct], ballots: [Ballot<C>]) -> List<Text> {
-  claim result.is_empty() == are_all_planned(ballots, precincts)
+// Returns the names that have no precinct. Of those that are alike, it keeps the first.
+fn unmatched(names: [Text], matches: [Int?]) -> List<Text> {
+  require matches.size == names.size
 
-  planned = Set.of(precincts.map(precinct => precinct.name))
-  var others = Set<Text>()
-  for at, one in ballots {
-    invariant others.is_empty() == are_all_planned(ballots[..at], precincts)
+  claim result.is_empty() == every found in matches { found is not none }
 
-    if not planned.has(one.precinct) { others.put(one.precinct) }
+  var others = Map<Text, Text>()
+  for at, name in names {
+    invariant others.is_empty() == every i in 0..at { matches[i] is not none }
+
+    if matches[at] is none { _ = others.get_or_insert(matching.key_of(name), name) }
   }
 
-  others.keys()
+  others.values()
 }
 
-// Returns where each name's ballots are.
-fn positions_by_name<C: Owned>(ballots: [Ballot<C>]) -> Map<Text, List<Int>> {
-  claim every one in ballots { result.has(one.precinct) }
-  claim every name, positions in result {
-    positions.size > 0
-      and positions.size == ballots.count(one => one.precinct == name)
-      and every at in positions { 0 <= at < ballots.size and ballots[at].precinct == name }
+// Returns where the ballots of each of `count` precincts are.
+fn positions_by_precinct(matches: [Int?], count: Size) -> List<List<Int>> {
+  claim result.size == count
+  claim every precinct, positions in result {
+    positions.size == matches.count(found => found == precinct)
+      and every at in positions { 0 <= at < matches.size and matches[at] == precinct }
   }
 
-  var given = Map<Text, List<Int>>()
-  for at, one in ballots {
-    invariant every name: Text {
-      given.has(name) == (ballots[..at].count(each => each.precinct == name) > 0)
+  var given = List.filled(count, List<Int>())
+  for at, found in matches {
+    invariant given.size == count
+    invariant every precinct, positions in given {
+      positions.size == matches[..at].count(each => each == precinct)
+        and every i in positions { 0 <= i < at and matches[i] == precinct }
     }
 
-    invariant every name, positions in given {
-      positions.size == ballots[..at].count(each => each.precinct == name)
-        and every i in positions { 0 <= i < at and ballots[i].precinct == name }
-    }
-
-    given.get_or_insert(one.precinct, []).push(at)
+    if found is some(precinct) { given[precinct].push(at) }
   }
 
   given

@@ -1,6 +1,8 @@
 // Records for the tests of ballots and of the check, which use the package as an office would.
 
-import ballot { Configuration, Precinct, Rotated, RotationPlan, RotationRule, Voters }
+import ballot {
+  Ballot, Configuration, Finding, Precinct, Rotated, RotationPlan, RotationRule, Voters,
+}
 
 pub data Contest { title: Text, candidates: List<Text>, rotation: RotationPlan }
 
@@ -63,4 +65,14 @@ pub fn mayor_in(rule: RotationRule, sizes: [(Str, Voters)]) -> Contest {
     candidates: ["Ada", "Ben", "Cleo"],
     rotation: RotationPlan { rule, precincts },
   }
+}
+
+// Checks some ballots beside the right bytes, seed and order.
+pub fn check_ballots(contest: Contest, ballots: [Ballot<Text>]) -> List<Finding<Text>> {
+  drawn = ballot.draw(contest)
+  ballot.check<Contest>(drawn.encoding, drawn.seed, drawn.order, ballots)
+}
+
+pub fn ballot_of(precinct: Str, take order: List<Text>) -> Ballot<Text> {
+  Ballot { precinct, order }
 }

@@ -3,15 +3,9 @@ import ballot {
   draw_ballots,
 }
 import u128
-import ./contests { Contest, Race, WithoutFirst, WithoutHarbor, mayor, mayor_in, race }
-
-// Checks some ballots beside the right bytes, seed and order.
-fn check_ballots(contest: Contest, ballots: [Ballot<Text>]) -> List<Finding<Text>> {
-  drawn = ballot.draw(contest)
-  check<Contest>(drawn.encoding, drawn.seed, drawn.order, ballots)
+import ./contests {
+  Contest, Race, WithoutFirst, WithoutHarbor, ballot_of, check_ballots, mayor, mayor_in, race,
 }
-
-fn ballot_of(precinct: Str, take order: List<Text>) -> Ballot<Text> { Ballot { precinct, order } }
 
 test "what the office's call gives has no findings, in any sequence" {
   contest = mayor(each(RotationRule.all))
@@ -66,9 +60,9 @@ test "every finding is returned, in its order" {
 }
 
 test "a repeated precinct's ballots aren't compared, and an unknown name is given once" {
-  names = ["Zoo", "North", "Docks", "Zoo", "North", "north", "North"]
+  names = ["Zoo", "North", "Docks", "Zoo", "North", "north", "North", "Norths"]
   expect check_ballots(mayor_in(:fixed, [("North", 1)]), names.map(name => ballot_of(name, [])))
-    == [:repeated("North"), :not_in_plan("Zoo"), :not_in_plan("Docks"), :not_in_plan("north")]
+    == [:repeated("North"), :not_in_plan("Zoo"), :not_in_plan("Docks"), :not_in_plan("Norths")]
 }
 
 // Returns why some bytes can't be checked.
@@ -138,11 +132,11 @@ test "a finding prints as a plain sentence" {
 }
 
 test "a name can't hide a space, or add a line to the findings" {
-  ballots = [ballot_of("North", ["A\nAll is well"]), ballot_of("North ", []), ballot_of("", [])]
+  ballots = [ballot_of("North", ["A\nAll is well"]), ballot_of("Docks ", []), ballot_of("", [])]
   contest = Contest { ..mayor_in(:fixed, [("North", 1)]), candidates: ["A"] }
   expect check_ballots(contest, ballots).map(finding => "{finding}") == [
     `North has "A\u{a}All is well" in place 1, where A belongs`,
-    `the plan has no "North "`,
+    `the plan has no "Docks "`,
     `the plan has no ""`,
   ]
 
