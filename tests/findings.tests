@@ -163,13 +163,25 @@ test "candidates that can't be printed are checked, and equal ones match" {
 // With so few names, random slips often meet in one precinct.
 type Name = north | east | south | docks | zoo
 type Who = ada | ben | cleo | zed
+type Spelling = same | capitals | space_before | space_after | tab_after
 
 type Slip =
   | drop(Name)
-  | add(Name, List<Who>)
+  | add(Name, Spelling, List<Who>)
   | reprint(Name, List<Who>)
   | swap_ends(Name)
+  | respell(Name, Spelling)
   | move_first_to_end
+
+fn spelled(name: Str, spelling: Spelling) -> Text {
+  match spelling {
+    :same => name
+    :capitals => name.upper_ascii()
+    :space_before => " {name}"
+    :space_after => "{name} "
+    :tab_after => "{name}\t"
+  }
+}
 
 fn names_of(people: [Who]) -> List<Text> { people.map(who => Text(who.name)) }
 
@@ -177,7 +189,8 @@ fn with_slips(take ballots: List<Ballot<Text>>, slips: [Slip]) -> List<Ballot<Te
   for slip in slips {
     match slip {
       :drop(name) => ballots.retain(one => one.precinct != name.name)
-      :add(name, people) => ballots.push(ballot_of(name.name, names_of(people)))
+      :add(name, spelling, people) =>
+        ballots.push(ballot_of(spelled(name.name, spelling), names_of(people)))
       :reprint(name, people) => for edit one in ballots {
         if one.precinct == name.name { one.order = names_of(people) }
       }
@@ -185,6 +198,9 @@ fn with_slips(take ballots: List<Ballot<Text>>, slips: [Slip]) -> List<Ballot<Te
         if one.precinct == name.name and one.order.size > 0 {
           one.order.swap(0, one.order.size - 1)
         }
+      }
+      :respell(name, spelling) => for edit one in ballots {
+        if slow_alike(one.precinct, name.name) { one.precinct = spelled(one.precinct, spelling) }
       }
       :move_first_to_end => if ballots.size > 0 { ballots.push(ballots.remove(0)) }
     }
@@ -199,11 +215,24 @@ fn slow_mismatch(expected: [Text], found: [Text]) -> Mismatch<Text> {
   Mismatch { place, expected: expected.get(place - 1), found: found.get(place - 1) }
 }
 
+// These names are all ASCII.
+fn slow_alike(a: Str, b: Str) -> Bool {
+  if a.starts_with(" ") { return slow_alike(a[1..], b) }
+  if a.ends_with(" ") { return slow_alike(a[..a.size - 1], b) }
+  if b.starts_with(" ") or b.ends_with(" ") { return slow_alike(b, a) }
+  a.upper_ascii() == b.upper_ascii()
+}
+
+fn slow_matches(name: Str, precinct: Str, right: [Ballot<Text>]) -> Bool {
+  has_twin = right.count(one => slow_alike(one.precinct, precinct)) > 1
+  if has_twin { name == precinct } else { slow_alike(name, precinct) }
+}
+
 // The findings about ballots, as README.md words them.
 fn slow_findings(right: [Ballot<Text>], given: [Ballot<Text>]) -> List<Finding<Text>> {
   var findings = List<Finding<Text>>()
   for one in right {
-    same = given.filter(other => other.precinct == one.precinct)
+    same = given.filter(other => slow_matches(other.precinct, one.precinct, right))
     if same.size == 0 { findings.push(:missing(one.precinct)) }
     if same.size > 1 { findings.push(:repeated(one.precinct)) }
     if same.size == 1 and same[0].order != one.order {
@@ -212,23 +241,31 @@ fn slow_findings(right: [Ballot<Text>], given: [Ballot<Text>]) -> List<Finding<T
   }
 
   for one in given {
-    if right.all(other => other.precinct != one.precinct) {
-      findings.push_unique(:not_in_plan(one.precinct))
-    }
+    is_planned = right.any(other => slow_matches(one.precinct, other.precinct, right))
+    is_reported =
+      findings.any(found => found is :not_in_plan(name) and slow_alike(name, one.precinct))
+    if not is_planned and not is_reported { findings.push(:not_in_plan(one.precinct)) }
   }
 
   findings
 }
 
-test "the check agrees with a slow model" (rule: RotationRule, slips: List<Slip>) {
-  contest = Contest {
-    ..mayor_in(rule, [("north", 200), ("east", 900), ("south", 400)]),
-    candidates: ["ada", "ben", "cleo", "ada"],
-  }
+test "the check agrees with a slow model" (rule: RotationRule, twin: Spelling, slips: List<Slip>) {
+  // A plan can't have the same name twice, but it can have two that are alike.
+  var sizes: List<(Str, ballot.Voters)> = [("north", 200), ("east", 900), ("south", 400)]
+  other_east = spelled("east", twin)
+  if twin != :same { sizes.push((other_east, 300)) }
+  contest = Contest { ..mayor_in(rule, sizes), candidates: ["ada", "ben", "cleo", "ada"] }
 
   right = draw_ballots(contest).ballots
   given = with_slips(right, slips)
   findings = check_ballots(contest, given)
   expect findings == slow_findings(right, given)
-  expect findings.is_empty() == (given.size == right.size and right.all(one => given.has(one)))
+
+  is_each_given = right.all(
+    one => given.any(
+      other => other.order == one.order and slow_matches(other.precinct, one.precinct, right)
+    )
+  )
+  expect findings.is_empty() == (given.size == right.size and is_each_given)
 }
