@@ -1,6 +1,6 @@
 // Gives ballots to as many precincts as a large state has, and checks them.
 
-import ballot { Configuration, Precinct, Rotated, RotationPlan }
+import ballot { Ballot, Configuration, Precinct, Rotated, RotationPlan }
 import tasks
 
 data Contest { title: Text, candidates: List<Text>, rotation: RotationPlan }
@@ -39,12 +39,26 @@ fn main() {
   voters = rotated.tally.map(row => row.voters)
   check(voters.min() == 231_243 and voters.max() == 231_743, "the turns are even")
 
-  findings = tasks.isolated(
-    limits: limits,
-    () => ballot.check<Contest>(drawn.encoding, drawn.seed, drawn.order, rotated.ballots),
-  )
-  check(findings.is_empty(), "the check finds nothing")
+  check(findings_of(drawn, rotated.ballots).is_empty(), "the check finds nothing")
+
+  copied = rotated.ballots.map(one => Ballot { ..one, precinct: one.precinct.lower_ascii() })
+  check(findings_of(drawn, copied).is_empty(), "it finds nothing in p0 to p24999 either")
+
+  // These names differ only in case, so searching those that are alike would take far too long.
+  alike = List.filled_by(100_000, i => Precinct { name: in_mixed_case(i), voters: 1 })
+  rotation = RotationPlan { rule: :by_precinct, precincts: alike }
+  mixed = ballot.draw_ballots(Contest { title: "Mayor", candidates: ["Ada", "Ben"], rotation })
+  check(findings_of(mixed.draw, mixed.ballots).is_empty(), "names that are alike are told apart")
 }
+
+fn findings_of(drawn: ballot.Draw<Text>, ballots: [Ballot<Text>]) -> List<ballot.Finding<Text>> {
+  tasks.isolated(
+    limits: limits,
+    () => ballot.check<Contest>(drawn.encoding, drawn.seed, drawn.order, ballots),
+  )
+}
+
+fn in_mixed_case(number: Int) -> Text { number.to_radix(2, 17).replace("0", "a").replace("1", "A") }
 
 fn check(holds: Bool, what: Str) {
   if not holds { panic("expected that {what}") }
