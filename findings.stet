@@ -98,6 +98,7 @@ fn check_ballots<C: Owned + Equal + Copy>(
   shifts: [Int],
 ) -> List<Finding<C>> {
   require shifts.size == precincts.size, every shift in shifts { 0 <= shift < drawn.size }
+  proved require precincts.all_distinct(precinct => precinct.name)
 
   claim result.is_empty() == are_right_ballots(ballots, drawn, precincts, shifts)
   claim if precincts.is_empty() and ballots.first() is not none { not result.is_empty() }
@@ -107,10 +108,16 @@ fn check_ballots<C: Owned + Equal + Copy>(
   given = positions_by_precinct(matches, precincts.size)
   var findings = List<Finding<C>>()
   for at, precinct in precincts {
-    invariant findings.is_empty()
-      == every i in 0..at { is_given_once(ballots, precincts[i].name, drawn, shifts[i]) }
+    invariant findings.is_empty() == every i in 0..at {
+      is_given_once(ballots, precincts[i].name, precincts, drawn, shifts[i])
+    }
 
     name = precinct.name
+    prove every i, one in ballots {
+      (matches[i] == at) == matching.stands_for(one.precinct, name, precincts)
+    }
+
+    prove given[at].size == ballots.count(one => matching.stands_for(one.precinct, name, precincts))
     match given[at] {
       [] => findings.push(:missing(name))
       [only] => {
@@ -121,6 +128,12 @@ fn check_ballots<C: Owned + Equal + Copy>(
         }
       }
       else => findings.push(:repeated(name))
+    }
+  }
+
+  prove every i, one in ballots {
+    if matches[i] is some(at) {
+      matching.stands_for(one.precinct, precincts[at].name, precincts)
     }
   }
 
@@ -145,6 +158,10 @@ fn unmatched(names: [Text], matches: [Int?]) -> List<Text> {
 
 // Returns where the ballots of each of `count` precincts are.
 fn positions_by_precinct(matches: [Int?], count: Size) -> List<List<Int>> {
+  require every found in matches {
+    if found is some(precinct) { 0 <= precinct < count }
+  }
+
   claim result.size == count
   claim every precinct, positions in result {
     positions.size == matches.count(found => found == precinct)
@@ -195,25 +212,29 @@ pub spec fn are_right_ballots<C: Owned + Equal>(
 ) -> Bool {
   shifts.size == precincts.size
     and (every at, precinct in precincts {
-      is_given_once(ballots, precinct.name, drawn, shifts[at])
+      is_given_once(ballots, precinct.name, precincts, drawn, shifts[at])
     })
     and are_all_planned(ballots, precincts)
 }
 
 spec fn are_all_planned<C: Owned>(ballots: [Ballot<C>], precincts: [Precinct]) -> Bool {
-  every one in ballots { precincts.any(precinct => precinct.name == one.precinct) }
+  every one in ballots {
+    precincts.any(precinct => matching.stands_for(one.precinct, precinct.name, precincts))
+  }
 }
 
 // Whether just one of the ballots is for this precinct, and it has this shift.
 spec fn is_given_once<C: Owned + Equal>(
   ballots: [Ballot<C>],
   name: Text,
+  precincts: [Precinct],
   drawn: [C],
   shift: Int,
 ) -> Bool {
   0 <= shift < drawn.size
-    and ballots.count(one => one.precinct == name) == 1
+    and ballots.count(one => matching.stands_for(one.precinct, name, precincts)) == 1
     and any one in ballots {
-      one.precinct == name and one.order == drawn[shift..] + drawn[..shift]
+      matching.stands_for(one.precinct, name, precincts)
+        and one.order == drawn[shift..] + drawn[..shift]
     }
 }

@@ -7,6 +7,7 @@ import u128 { U128 }
 import ./ballot {
   Ballot, Canonical, Configuration, Precinct, Rotated, RotationPlan, decode, draw, encode,
 }
+import ./matching
 import ./reading/printed
 import ./rotation
 
@@ -211,7 +212,8 @@ proof fn counts_shift(
 }
 
 // The check finds nothing exactly when what was published is what the office's call gives for those
-// bytes, with the ballots in any sequence. It fails exactly when that call gives nothing.
+// bytes, with the ballots in any sequence, and under any names that stand for their precincts. It
+// fails exactly when that call gives nothing.
 pub fn only_the_right_ballots_pass(
   encoding: [u8],
   seed: U128,
@@ -233,7 +235,7 @@ pub fn only_the_right_ballots_pass(
     findings.is_empty()
       == (seed == right.draw.seed
         and order == right.draw.order
-        and has_each_once(ballots, right.ballots))
+        and has_each_once(ballots, right.ballots, election.rotation.precincts))
   )
 }
 
@@ -251,9 +253,15 @@ pub fn only_the_right_draw_passes(
   findings.is_empty() == (seed == right.seed and order == right.order and ballots.is_empty())
 }
 
-spec fn has_each_once(given: [Ballot<Text>], right: [Ballot<Text>]) -> Bool {
-  (every one in right { given.count(other => other == one) == 1 })
-    and every one in given { right.has(one) }
+spec fn has_each_once(given: [Ballot<Text>], right: [Ballot<Text>], precincts: [Precinct]) -> Bool {
+  (every one in right { given.count(other => is_copy(other, one, precincts)) == 1 })
+    and every other in given {
+      any one in right { is_copy(other, one, precincts) }
+    }
+}
+
+spec fn is_copy(given: Ballot<Text>, right: Ballot<Text>, precincts: [Precinct]) -> Bool {
+  matching.stands_for(given.precinct, right.precinct, precincts) and given.order == right.order
 }
 
 proof fn matches_office(
@@ -269,11 +277,12 @@ proof fn matches_office(
     one.precinct == precincts[at].name and rotation.is_shifted(one.order, order, shifts[at])
   }
 
-  claim ballot.are_right_ballots(given, order, precincts, shifts) == has_each_once(given, right)
+  claim ballot.are_right_ballots(given, order, precincts, shifts)
+    == has_each_once(given, right, precincts)
 
-  if has_each_once(given, right) {
+  if has_each_once(given, right, precincts) {
     prove every at, one in right {
-      given.count(other => other.precinct == precincts[at].name) == 1
+      given.count(other => matching.stands_for(other.precinct, precincts[at].name, precincts)) == 1
     }
   }
 }
