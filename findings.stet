@@ -78,6 +78,11 @@ pub fn check<T: Rotated>(
       })
   }
 
+  // A finding about one of the plan's precincts spells its name as the plan does.
+  claim if succeeds and decode<T>(encoding).plan() is some(plan) {
+    every finding in result { is_spelled_as_planned(finding, plan.precincts) }
+  }
+
   configuration = decode<T>(encoding) catch reason { fail Undecodable { reason } }
   drawn = try_draw(configuration)
 
@@ -102,6 +107,7 @@ fn check_ballots<C: Owned + Equal + Copy>(
 
   claim result.is_empty() == are_right_ballots(ballots, drawn, precincts, shifts)
   claim if precincts.is_empty() and ballots.first() is not none { not result.is_empty() }
+  claim every finding in result { is_spelled_as_planned(finding, precincts) }
 
   names = ballots.map(one => one.precinct)
   matches = matching.find_each(names, precincts)
@@ -111,6 +117,8 @@ fn check_ballots<C: Owned + Equal + Copy>(
     invariant findings.is_empty() == every i in 0..at {
       is_given_once(ballots, precincts[i].name, precincts, drawn, shifts[i])
     }
+
+    invariant every finding in findings { is_spelled_as_planned(finding, precincts) }
 
     name = precinct.name
     prove every i, one in ballots {
@@ -237,4 +245,12 @@ spec fn is_given_once<C: Owned + Equal>(
       matching.stands_for(one.precinct, name, precincts)
         and one.order == drawn[shift..] + drawn[..shift]
     }
+}
+
+spec fn is_spelled_as_planned<C: Owned>(finding: Finding<C>, precincts: [Precinct]) -> Bool {
+  match finding {
+    :missing(name) | :repeated(name) | :wrong_ballot(name, _) =>
+      precincts.any(precinct => precinct.name == name)
+    :wrong_seed(_) | :wrong_order(_) | :not_in_plan(_) => true
+  }
 }

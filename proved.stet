@@ -239,6 +239,53 @@ pub fn only_the_right_ballots_pass(
   )
 }
 
+// The next two say nothing of how names are matched, and hold even if a plan's names are alike.
+pub fn the_offices_own_ballots_pass(
+  election: Election,
+  ballots: [Ballot<Text>],
+) -> ProofOnly<Bool> {
+  claim result
+
+  right = ballot.draw_ballots(election) catch _ { return proof_only(true) }
+  drawn = right.draw
+  findings = ballot.check<Election>(drawn.encoding, drawn.seed, drawn.order, ballots) catch _ {
+    return proof_only(false)
+  }
+
+  spec shifts = election.rotation.shifts(drawn.order.size)
+  proof if is_permutation(ballots, right.ballots) {
+    own_are_right(ballots, right.ballots, drawn.order, election.rotation.precincts, shifts)
+  }
+
+  proof_only(findings.is_empty() or not is_permutation(ballots, right.ballots))
+}
+
+// No ballot passes for two precincts, or for another than the one whose exact name it has.
+pub fn no_ballot_passes_for_another(
+  election: Election,
+  ballots: [Ballot<Text>],
+) -> ProofOnly<Bool> {
+  claim result
+
+  right = ballot.draw_ballots(election) catch _ { return proof_only(true) }
+  drawn = right.draw
+  findings = ballot.check<Election>(drawn.encoding, drawn.seed, drawn.order, ballots) catch _ {
+    return proof_only(true)
+  }
+
+  spec shifts = election.rotation.shifts(drawn.order.size)
+  proof if findings.is_empty() {
+    none_is_shared(ballots, right.ballots, drawn.order, election.rotation.precincts, shifts)
+  }
+
+  proof_only(
+    not findings.is_empty()
+      or (ballots.size == right.ballots.size and every given in ballots {
+        every one in right.ballots { given.precinct != one.precinct or given.order == one.order }
+      })
+  )
+}
+
 // A Slate has no plan, so nothing passes but its seed and its order.
 pub fn only_the_right_draw_passes(
   slate: Slate,
@@ -264,6 +311,20 @@ spec fn is_copy(given: Ballot<Text>, right: Ballot<Text>, precincts: [Precinct])
   matching.stands_for(given.precinct, right.precinct, precincts) and given.order == right.order
 }
 
+spec fn are_offices(
+  right: [Ballot<Text>],
+  order: [Text],
+  precincts: [Precinct],
+  shifts: [Int],
+) -> Bool {
+  right.size == shifts.size
+    and precincts.size == shifts.size
+    and precincts.all_distinct(precinct => precinct.name)
+    and every at, one in right {
+      one.precinct == precincts[at].name and rotation.is_shifted(one.order, order, shifts[at])
+    }
+}
+
 proof fn matches_office(
   given: [Ballot<Text>],
   right: [Ballot<Text>],
@@ -271,11 +332,7 @@ proof fn matches_office(
   precincts: [Precinct],
   shifts: [Int],
 ) {
-  require right.size == shifts.size, precincts.size == shifts.size
-  require precincts.all_distinct(precinct => precinct.name)
-  require every at, one in right {
-    one.precinct == precincts[at].name and rotation.is_shifted(one.order, order, shifts[at])
-  }
+  require are_offices(right, order, precincts, shifts)
 
   claim ballot.are_right_ballots(given, order, precincts, shifts)
     == has_each_once(given, right, precincts)
@@ -285,4 +342,71 @@ proof fn matches_office(
       given.count(other => matching.stands_for(other.precinct, precincts[at].name, precincts)) == 1
     }
   }
+}
+
+proof fn own_are_right(
+  given: [Ballot<Text>],
+  right: [Ballot<Text>],
+  order: [Text],
+  precincts: [Precinct],
+  shifts: [Int],
+) {
+  require are_offices(right, order, precincts, shifts), is_permutation(given, right)
+
+  claim ballot.are_right_ballots(given, order, precincts, shifts)
+
+  prove every at, precinct in precincts {
+    right.count(one => matching.stands_for(one.precinct, precinct.name, precincts)) == 1
+  } by {
+    prove every i, one in right {
+      matching.stands_for(one.precinct, precinct.name, precincts) == (i == at)
+    }
+
+    count_differs_at(
+      right,
+      at,
+      one => matching.stands_for(one.precinct, precinct.name, precincts),
+      _ => false,
+    )
+  }
+
+  prove every precinct in precincts {
+    given.count(one => matching.stands_for(one.precinct, precinct.name, precincts))
+      == right.count(one => matching.stands_for(one.precinct, precinct.name, precincts))
+  }
+
+  prove every one in right { given.has(one) }
+  prove every one in given { right.has(one) }
+}
+
+proof fn none_is_shared(
+  given: [Ballot<Text>],
+  right: [Ballot<Text>],
+  order: [Text],
+  precincts: [Precinct],
+  shifts: [Int],
+) {
+  require are_offices(right, order, precincts, shifts)
+  require ballot.are_right_ballots(given, order, precincts, shifts)
+
+  claim given.size == right.size
+  claim every other in given {
+    every one in right { other.precinct != one.precinct or other.order == one.order }
+  }
+
+  pigeonhole_in_range(
+    precincts,
+    precinct => given.find_where(one => matching.stands_for(one.precinct, precinct.name, precincts))
+      else -1,
+    0,
+    given.size,
+  )
+  pigeonhole_in_range(
+    given,
+    one => precincts.find_where(
+      precinct => matching.stands_for(one.precinct, precinct.name, precincts)
+    ) else -1,
+    0,
+    precincts.size,
+  )
 }
