@@ -142,10 +142,23 @@ those of the plan's precincts go by its list:
 | `:missing(precinct)` | East is missing |
 | `:repeated(precinct)`, whose ballots aren't compared | West is given more than once |
 | `:wrong_ballot(precinct, mismatch)` | Harbor has nobody in place 3, where Ben belongs |
-| `:not_in_plan(precinct)`, once for each name, as first given | the plan has no Docks |
+| `:not_in_plan(precinct)`, once for names that are alike, as first given | the plan has no Docks |
 
 A `Mismatch` has the first `place` that differs, counting from 1, who is `expected` there and who is
 `found`. Either may be none, for nobody.
+
+**A precinct's name can be given as it's printed.** A ballot matches the precinct whose name is
+*alike*, which overlooks two things in either name:
+- Case, in any alphabet, letter for letter, by Unicode's simple case folding. So PEÑA matches Peña,
+  but STRASSE doesn't match Straße.
+- Spaces (U+0020) at the start or the end.
+
+Everything else counts, such as an accent, a tab or the spaces inside a name, and candidates are
+compared exactly. Two ballots that match a precinct are a repeat, however each is spelled. A finding
+about one of the plan's precincts spells its name as the plan does.
+
+If the plan itself has names that are alike, such as North and NORTH, give those just as it spells
+them, since nothing else tells them apart. Any other spelling of them is a name that the plan lacks.
 
 `check` fails with `Undecodable` if the bytes don't decode, and with a `DrawRefusal` or a
 `PlanRefusal` if their record would be refused. None of the package's refusals panics there. But the
@@ -290,8 +303,11 @@ These are proved for every value of one sample, which has a plan and lists its c
 - The turns are even on the ballots themselves, for any place and any two candidates. That count
   goes by name, so it's for lists that have no name twice.
 - For any bytes, `check` finds nothing exactly when it's given the seed, the order and the ballots
-  that `draw_ballots` gives for their record, in any sequence. It fails exactly when the bytes don't
-  decode or that call fails.
+  that `draw_ballots` gives for their record, in any sequence, each under a name that matches its
+  precinct. It fails exactly when the bytes don't decode or that call fails.
+- Even if the plan has names that are alike, the office's own ballots pass. If nothing is found,
+  there are as many ballots as precincts, and one with a precinct's exact name has its order.
+- A finding that a precinct is missing, repeated or wrong has a name that's in the plan, exactly.
 
 For one sample that has no plan, a `check` that doesn't fail finds nothing exactly when it's given
 `draw`'s seed and order, and no ballots.
@@ -321,6 +337,7 @@ build. test/refused.sh tries each of them.
   repeats ballots from the Python on this page.
 - That `draw_ballots` and `check` accept a record that keeps the rules, give the right reason for
   one that doesn't, and don't panic.
+- That Stet's case folding and trimming overlook just what's described above.
 - Which findings `check` returns when there are some, their order and how they're printed.
 - That 25,000 precincts with 135 candidates take a few seconds at most. test/precincts.stet tries
   it.
