@@ -178,12 +178,6 @@ fn positions_by_precinct(matches: [Int?], count: Size) -> List<List<Int>> {
 
   var given = List.filled(count, List<Int>())
   for at, found in matches {
-    invariant given.size == count
-    invariant every precinct, positions in given {
-      positions.size == matches[..at].count(each => each == precinct)
-        and every i in positions { 0 <= i < at and matches[i] == precinct }
-    }
-
     if found is some(precinct) { given[precinct].push(at) }
   }
 

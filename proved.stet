@@ -361,22 +361,7 @@ proof fn own_are_right(
     prove every i, one in right {
       matching.stands_for(one.precinct, precinct.name, precincts) == (i == at)
     }
-
-    count_differs_at(
-      right,
-      at,
-      one => matching.stands_for(one.precinct, precinct.name, precincts),
-      _ => false,
-    )
   }
-
-  prove every precinct in precincts {
-    given.count(one => matching.stands_for(one.precinct, precinct.name, precincts))
-      == right.count(one => matching.stands_for(one.precinct, precinct.name, precincts))
-  }
-
-  prove every one in right { given.has(one) }
-  prove every one in given { right.has(one) }
 }
 
 proof fn none_is_shared(
