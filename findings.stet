@@ -102,10 +102,14 @@ fn check_ballots<C: Owned + Equal + Copy>(
   precincts: [Precinct],
   shifts: [Int],
 ) -> List<Finding<C>> {
-  require shifts.size == precincts.size, every shift in shifts { 0 <= shift < drawn.size }
-  proved require precincts.all_distinct(precinct => precinct.name)
+  spec is_distinct = precincts.all_distinct(precinct => precinct.name)
 
-  claim result.is_empty() == are_right_ballots(ballots, drawn, precincts, shifts)
+  require shifts.size == precincts.size, every shift in shifts { 0 <= shift < drawn.size }
+
+  claim if is_distinct {
+    result.is_empty() == are_right_ballots(ballots, drawn, precincts, shifts)
+  }
+
   claim if precincts.is_empty() and ballots.first() is not none { not result.is_empty() }
   claim every finding in result { is_spelled_as_planned(finding, precincts) }
 
@@ -114,18 +118,23 @@ fn check_ballots<C: Owned + Equal + Copy>(
   given = positions_by_precinct(matches, precincts.size)
   var findings = List<Finding<C>>()
   for at, precinct in precincts {
-    invariant findings.is_empty() == every i in 0..at {
-      is_given_once(ballots, precincts[i].name, precincts, drawn, shifts[i])
+    invariant if is_distinct {
+      findings.is_empty() == every i in 0..at {
+        is_given_once(ballots, precincts[i].name, precincts, drawn, shifts[i])
+      }
     }
 
     invariant every finding in findings { is_spelled_as_planned(finding, precincts) }
 
     name = precinct.name
-    prove every i, one in ballots {
-      (matches[i] == at) == matching.stands_for(one.precinct, name, precincts)
+    prove if is_distinct {
+      given[at].size == ballots.count(one => matching.stands_for(one.precinct, name, precincts))
+    } by {
+      prove every i, one in ballots {
+        (matches[i] == at) == matching.stands_for(one.precinct, name, precincts)
+      }
     }
 
-    prove given[at].size == ballots.count(one => matching.stands_for(one.precinct, name, precincts))
     match given[at] {
       [] => findings.push(:missing(name))
       [only] => {
@@ -140,7 +149,7 @@ fn check_ballots<C: Owned + Equal + Copy>(
   }
 
   prove every i, one in ballots {
-    if matches[i] is some(at) {
+    if is_distinct and matches[i] is some(at) {
       matching.stands_for(one.precinct, precincts[at].name, precincts)
     }
   }

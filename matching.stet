@@ -14,16 +14,17 @@ pub fn key_of(name: Str) -> Text {
 // Returns the position of the precinct that each name stands for, if there is one. A plan may have
 // precincts that are alike, such as North and NORTH. Only their exact names tell those apart.
 pub fn find_each(names: [Text], precincts: [Precinct]) -> List<Int?> {
-  proved require precincts.all_distinct(precinct => precinct.name)
-
   claim result.size == names.size
   claim every found in result {
     if found is some(at) { 0 <= at < precincts.size }
   }
 
-  claim every i, name in names {
-    every at, precinct in precincts {
-      (result[i] == at) == stands_for(name, precinct.name, precincts)
+  // As a `proved require`, this condition would fall to the release of every program that checks.
+  claim if precincts.all_distinct(precinct => precinct.name) {
+    every i, name in names {
+      every at, precinct in precincts {
+        (result[i] == at) == stands_for(name, precinct.name, precincts)
+      }
     }
   }
 
