@@ -276,8 +276,8 @@ The proofs are about calls that return. That each call ends, and has enough stac
 - `differences` finds nothing exactly when the two encodings are the same. It lists every path whose
   lines disagree, with what each side has there, and no others.
 - Both refuse just the bytes that aren't canonical, as reading/outline.stet defines that.
-- The search for a list or a plan finds it exactly when it's a whole value in the bytes, as that
-  file divides them up.
+- When a draw looks for its candidates or its plan in the bytes, it finds them exactly when they're
+  there as one whole value. Part of a list doesn't count, and nor does a text that spells one.
 
 **Proved for any plan and any number of candidates:** each precinct has one shift, and under `fixed`
 it's 0. For any two shifts, `by_precinct` keeps their counts of precincts within one, and
@@ -286,7 +286,7 @@ it's 0. For any two shifts, `by_precinct` keeps their counts of precincts within
 **Proved for samples.** The prover works on one type at a time, so proved.stet has sample records.
 These are proved for every value of five of them, which between them hold texts, numbers, dates,
 collections and variants:
-- Two configurations have the same bytes if they're equal, and only then.
+- Two configurations of one type have the same bytes if they're equal, and only then.
 - Decoding an encoding gives back the configuration.
 
 These are proved for every value of two samples, one of which finds its list in a map:
@@ -297,20 +297,25 @@ This is proved for every value of one sample:
 - A record that has the same fields in another order has the same bytes.
 
 These are proved for every value of one sample, which has a plan and lists its candidates as texts:
-- If `draw_ballots` returns, the plan is a whole one in the bytes. Each of its precincts has one
+- `draw_ballots` only uses a plan that's in the published bytes. Each of its precincts gets one
   ballot, which is the drawn order with that precinct's shift, and so has every candidate once. The
   tally counts just those ballots.
-- The turns are even on the ballots themselves, for any place and any two candidates. That count
-  goes by name, so it's for lists that have no name twice.
+- For any place on the ballot and any two candidates, `by_precinct` keeps their counts of precincts
+  within one, and `by_voters` keeps their counts of voters within the largest precinct's. That's
+  proved for lists that have no name twice.
 - For any bytes, `check` finds nothing exactly when it's given the seed, the order and the ballots
-  that `draw_ballots` gives for their record, in any sequence, each under a name that matches its
-  precinct. It fails exactly when the bytes don't decode or that call fails.
-- Even if the plan has names that are alike, the office's own ballots pass. If nothing is found,
-  there are as many ballots as precincts, and one with a precinct's exact name has its order.
-- A finding that a precinct is missing, repeated or wrong has a name that's in the plan, exactly.
+  that `draw_ballots` gives for their record. The ballots can be in any sequence, each under a name
+  that matches its precinct.
+- `check` fails exactly when the bytes don't decode, or `draw_ballots` would refuse their record.
+- The office's own ballots pass the check, even if the plan has names that are alike.
+- To pass, there have to be as many ballots as precincts, and a ballot that has a precinct's exact
+  name has to have that precinct's order.
+- A finding that a precinct is missing, repeated or wrong uses one of the plan's names, spelled as
+  the plan spells it. That it names the right precinct is only tested.
 
-For one sample that has no plan, a `check` that doesn't fail finds nothing exactly when it's given
-`draw`'s seed and order, and no ballots.
+This is proved for every value of one sample that has no plan:
+- Given the record's bytes, `check` finds nothing exactly when it has `draw`'s seed and order, and
+  no ballots. That it doesn't fail instead is only tested.
 
 To have the laws of the encoding and the draw proved for your own record, claim them of it in your
 program, as above, or as in `claim ballot.decode<Contest>(ballot.encode(contest)) == contest`. The
