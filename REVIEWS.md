@@ -1,5 +1,63 @@
 # Reviews
 
+## 2027-01-07, second review, at a05ae74
+One small bug, in having the laws proved for an office's own record. I found no wrong bytes, seed,
+order, ballot or finding. The code hasn't changed since the first review, so its bug is still open.
+
+### Bug: README.md's own claim stops the release of an office whose record has a set of dates
+- **Input:** a program that adds the package, and has README.md's `equal_contests_draw_alike` word
+  for word. Its record is `pub data Contest { candidates: List<Text>, extra: Set<time.Date> }`, and
+  `candidates` returns `@candidates`. Run `stet release`.
+- **Right answer:** the claim is proved, and the program is released. The claim is true, and
+  README.md says to add it "to have the laws of the encoding and the draw proved for your own
+  record". It names three kinds of type that the prover may not follow, and this is none of them.
+- **What it did:** after 34 s, `release: FAILED: the claim at src/main.stet:12 isn't proved`, about
+  a step at the package's sets.stet:12. `stet prove --thorough --fresh` fails too. README.md offers
+  this claim to catch a faulty `candidates`, so the office may take its sound record for a bad one.
+- It's the same for a set of the office's own records, or of a `distinct Text`. It's released with
+  `List<time.Date>`, `Set<Text>` or `Set<Moment>`, or with a map whose keys are records.
+- README.md's other claim, that decoding gives the record back, fails for the set of dates as well.
+  It also fails for a case with 12 named values, a variant of 254 cases (Texas's counties) and a
+  record with 100 more fields. The last two took two and three minutes to fail. With 8 values, 100
+  cases or 60 fields, it's proved. README.md doesn't mention size.
+- A record with such a set, variant or number of fields is released if the claims are left out.
+
+### For the owner to decide
+None of these breaks a rule in README.md or NOTES.md. I saw each one.
+1. **An office can choose who's first, and still pass the check.** In TICKET.md's record, the title
+   "Mayor" draws Ben first. With one space after it, Cleo is first, and with three, Ada. Each gives
+   no findings. README.md warns the office, but its steps for an observer never compare the bytes
+   with the record that was published beforehand, or with the lottery's numbers. Should they?
+2. **A table's columns aren't in the bytes.** With `table Runner | label: Str`, rows of
+   `a | "Ada"; b | "Ben"` and of `a | "Ben"; b | "Ada"` give the same bytes. So where the candidates
+   are a table's cases, their printed names can be traded after the draw without changing the seed.
+3. **`check` takes no tally,** though `draw_ballots` gives one to publish, and README.md says that
+   the package can "check everything that an office has published".
+4. **`by_voters` doesn't rotate precincts that have no voters.** If the counts were all left at 0,
+   every precinct gets the same ballot, with no refusal and no finding.
+5. **`differences` goes by position in a set, or in a map whose keys are cases.** Leaving one ward
+   out of a set of 500 gave 501 differences. Leaving one party out of a map of three gave
+   `seats[#1].value: we have 1, and they have 2`, which compares two different parties' seats.
+6. **`differences` doesn't say whose bytes are bad.** With either side cut short, it fails with just
+   `this isn't a canonical encoding`.
+7. **Turkish and Greek names, as they're set in capitals, don't match.** KADIKÖY, İZMİR and ΑΘΗΝΑ
+   each give a missing precinct and an unknown name, for Kadıköy, İzmir and Αθήνα. That's the
+   folding that TICKET.md asks for, but those ballots aren't compared.
+
+### What I tried
+All of it was from separate programs that add the package.
+- README.md's claims on about 35 kinds of record, and `stet prove deps`. Also releases under
+  `must be proved` and `must only panic explicitly`, which passed even with a set of records.
+- 119 draws with their tallies and findings, natively and as JavaScript and Wasm. They all agree.
+  A call from Python works, and Go's `NewPCG` with README.md's shuffle gives TICKET.md's order.
+- A `Rotated` line that's private, or reached through a generic, a refined type or a Frozen. None
+  lost the plan, unless the type had its own line for `Configuration` (the first review's item 4).
+- Out-of-range bytes for 15 kinds of number, text and time, most of them refined or distinct, and
+  bytes that break a type's claim. Each was refused, with no panic.
+- Sets and maps of 200,000 tuples, records, lists or dates, and records nested 2,000 deep. No call
+  took over 0.9 s. Under README.md's limits, TICKET.md's case 7 plan is checked in 0.1 s, and a
+  hostile `by_voters` plan is stopped.
+
 ## 2027-01-07, at 913913e
 One small bug, in how a finding prints. I found no wrong bytes, seed, order, ballot or tally, and no
 wrong ballot that passed the check.
