@@ -1,0 +1,79 @@
+#!/usr/bin/env python3
+"""Tests README.md's steps for an observer, word for word, in a program that adds this package."""
+
+import pathlib
+import re
+import subprocess
+import tempfile
+
+HELPERS = """
+import system { FakeStdout }
+
+const all_is_well = "All is as the bytes give it."
+
+// Returns the lines that the steps print.
+fn told(_announced: Contest, published: ballot.RotatedDraw<Text>) -> List<Text> {
+  drawn = published.draw
+  var stdout = FakeStdout.new()
+  with Console = edit stdout {
+    observe(drawn.encoding, drawn.seed.hex(32), drawn.order, published.ballots)
+  }
+
+  stdout.out.utf8_lossy().lines().map(line => Text(line))
+}
+"""
+
+# These are for README.md's record that has a plan.
+WITH_PLAN = """
+fn mayor() -> Contest {
+  sizes: List<(Str, ballot.Voters)> =
+    [("North", 900), ("East", 200), ("South", 400), ("West", 700), ("Harbor", 400)]
+  precincts = sizes.map(((name, voters)) => Precinct { name, voters })
+  rotation = RotationPlan { rule: :by_precinct, precincts }
+  Contest { title: "Mayor", candidates: ["Ada", "Ben", "Cleo"], rotation }
+}
+
+test "the draw of another record than the announced one doesn't pass" {
+  rigged = ballot.draw_ballots(Contest { ..mayor(), title: "Mayor " })
+  drawn = rigged.draw
+  expect drawn.seed.hex(32) == "a90d9febb7c864cc3e70f558bc0abeec"
+  expect drawn.order == ["Cleo", "Ada", "Ben"]
+  expect ballot.check<Contest>(drawn.encoding, drawn.seed, drawn.order, rigged.ballots) == []
+
+  expect told(mayor(), rigged) == [
+    "The bytes aren't those of the announced record.",
+    `title: we have "Mayor", and they have "Mayor "`,
+  ]
+}
+"""
+
+
+def readme_program(function):
+    """Returns README.md's sample that declares this function, and its observer, imports first."""
+    readme = pathlib.Path("README.md").read_text(encoding="utf-8")
+    blocks = re.findall(r"```stet\n(.*?)```", readme, re.S)
+    lines = "".join(b for b in blocks if function in b or "fn observe" in b).splitlines(True)
+    return "".join(sorted(lines, key=lambda line: not line.startswith("import ")))
+
+
+def run_tests(program, tests):
+    package = pathlib.Path.cwd()
+    with tempfile.TemporaryDirectory(prefix="observer-") as name:
+        folder = pathlib.Path(name)
+
+        def run(*command):
+            done = subprocess.run(command, cwd=folder, capture_output=True, text=True)
+            assert done.returncode == 0, f"{command} failed:\n{done.stdout}{done.stderr}"
+
+        run("stet", "new", ".", "tool", "empty")
+        run("stet", "add", package, "elections/ballot")
+        (folder / "src/main.stet").write_text(program)
+        (folder / "src/main.tests").write_text(HELPERS + tests)
+        run("stet", "test", "--thorough")
+
+
+def main():
+    run_tests(readme_program("fn publish") + "\nfn main() { _ = publish() }\n", WITH_PLAN)
+
+
+main()
