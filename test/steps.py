@@ -45,6 +45,68 @@ test "the draw of another record than the announced one doesn't pass" {
     `title: we have "Mayor", and they have "Mayor "`,
   ]
 }
+
+type Position = Int where 0 <= it < 3
+
+type Change =
+  | extend_title(Text)
+  | extend_candidate(Position, Text)
+  | swap_candidates(Position, Position)
+  | add_candidate(Text)
+  | set_rule(ballot.RotationRule)
+  | extend_precinct(Position, Text)
+  | set_voters(Position, ballot.Voters)
+  | swap_precincts(Position, Position)
+
+type Changes = List<Change> where it.size <= 3
+
+fn changed(take contest: Contest, changes: [Change]) -> Contest {
+  for change in changes {
+    match change {
+      :extend_title(text) => contest.title.add(text)
+      :extend_candidate(at, text) => contest.candidates[at].add(text)
+      :swap_candidates(a, b) => contest.candidates.swap(a, b)
+      :add_candidate(name) => contest.candidates.push(name)
+      :set_rule(rule) => contest.rotation.rule = rule
+      :extend_precinct(at, text) => contest.rotation.precincts[at].name.add(text)
+      :set_voters(at, voters) => contest.rotation.precincts[at].voters = voters
+      :swap_precincts(a, b) => contest.rotation.precincts.swap(a, b)
+    }
+  }
+
+  contest
+}
+
+fn readable_lines(contest: Contest) -> List<Text> {
+  ballot.describe(ballot.encode(contest)).lines().map(line => Text(line))
+}
+
+test "only the announced record passes, and each difference is shown" (changes: Changes) {
+  used = changed(mayor(), changes)
+  lines = told(mayor(), ballot.draw_ballots(used))
+  expect lines.has(all_is_well) == (used == mayor())
+
+  for line in readable_lines(used).filter(line => not readable_lines(mayor()).has(line)) {
+    (path, rest) = line.cut_text(" = ")
+    value = rest else panic("each of a record's lines has a path")
+    expect lines.any(shown => shown.starts_with("{path}: ") and shown.ends_with("they have {value}"))
+  }
+}
+"""
+
+# These are for README.md's first record, which has a lottery's numbers and no plan.
+WITH_LOTTERY = """
+fn mayor(take lottery: List<Int>) -> Contest {
+  Contest { title: "Mayor", district: "Riverside", candidates: ["Ada", "Ben", "Cleo"], lottery }
+}
+
+test "only the lottery's own numbers pass" (numbers: List<Int>) {
+  announced = mayor([4, 17, 31])
+  for used in [announced, mayor(numbers)] {
+    published = ballot.RotatedDraw { draw: ballot.draw(used), ballots: [], tally: [] }
+    expect told(announced, published).has(all_is_well) == (used == announced)
+  }
+}
 """
 
 
@@ -74,6 +136,7 @@ def run_tests(program, tests):
 
 def main():
     run_tests(readme_program("fn publish") + "\nfn main() { _ = publish() }\n", WITH_PLAN)
+    run_tests(readme_program("fn main"), WITH_LOTTERY)
 
 
 main()
