@@ -28,6 +28,8 @@
     precinct is meant.
 14. The package's own refusals never stop a program that checks what was published.
 15. A finding about one of the plan's precincts spells its name just as the plan does.
+16. README.md's steps for an observer say that all is well only if the bytes are the announced
+    record's, and the seed, the order and the ballots are what those bytes give.
 
 ## Other rules
 - The package applies only its own kind of rotation plan. Rules of an office's own design are

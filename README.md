@@ -111,29 +111,53 @@ plain `draw` still works. Both print as a reason.
 - The plan has no precincts, or two of exactly the same name.
 
 ## Checking what was published
-An observer needs the record's type, with its lines for `Configuration` and `Rotated`. The ballots
-can be in any sequence, each as `Ballot { precinct, order }`. For a record with no plan, pass none.
+An observer needs the record's type, with its lines for `Configuration` and `Rotated`.
+
+`announced` is the record that the office announced before the draw, with any lottery numbers filled
+in from the lottery itself. **Don't decode it from the published bytes,** since it's what shows that
+the office didn't change them to get an order that it likes.
+
+The ballots can be in any sequence, each as `Ballot { precinct, order }`. For a record with no plan,
+pass none.
 
 ```stet
 import codec
 import u128 { U128 }
 
-fn observe(bytes: [u8], seed: Str, order: [Text], ballots: [ballot.Ballot<Text>]) {
+fn observe(
+  announced: Contest,
+  bytes: [u8],
+  seed: Str,
+  order: [Text],
+  ballots: [ballot.Ballot<Text>],
+) {
   digits = codec.from_hex(seed) else []
   if digits.size != 16 { return Console.print("A seed has 32 hex digits.") }
   number = U128 { high: digits.load_be64(0), low: digits.load_be64(8) }
+
+  announced_bytes = ballot.encode(announced)
+  if bytes != announced_bytes {
+    Console.print("The bytes aren't those of the announced record.")
+    show_differences(announced_bytes, bytes)
+  }
 
   findings = ballot.check<Contest>(bytes, number, order, ballots) catch reason {
     return Console.print("This can't be checked: {reason}.")
   }
 
-  if findings.is_empty() { Console.print("All is as the bytes give it.") }
   for finding in findings { Console.print("{finding}") }
+
+  if bytes == announced_bytes and findings.is_empty() { Console.print("All is well.") }
+}
+
+fn show_differences(ours: [u8], theirs: [u8]) {
+  differences = ballot.differences(ours, theirs) catch reason { return Console.print("{reason}") }
+  for difference in differences { Console.print("{difference}") }
 }
 ```
 
-Everything is compared with what the bytes alone give. The findings come in this order, except that
-those of the plan's precincts go by its list:
+`check` compares with what the bytes alone give, so it can't tell whether they're the announced
+record's. Its findings come in this order, except that those of the plan's precincts go by its list:
 
 | Finding | How it prints, if the candidates can be printed |
 |-|-|
@@ -343,6 +367,8 @@ build. test/refused.sh tries each of them.
 - That `draw_ballots` and `check` accept a record that keeps the rules, give the right reason for
   one that doesn't, and don't panic.
 - That Stet's case folding and trimming overlook just what's described above.
+- That the steps for an observer say that all is well only when it is. test/steps.py runs them from
+  this page.
 - Which findings `check` returns when there are some, their order and how they're printed.
 - That 25,000 precincts with 135 candidates take a few seconds at most. test/precincts.stet tries
   it.

@@ -127,9 +127,11 @@ CHECK = """
 OBSERVE = """
   rotated = publish()
   drawn = rotated.draw
-  observe(drawn.encoding[1..], drawn.seed.hex(32), drawn.order, rotated.ballots)
-  observe(drawn.encoding, drawn.seed.hex(32), drawn.order, rotated.ballots[1..])
-  observe(drawn.encoding, drawn.seed.hex(32), drawn.order, rotated.ballots)
+  announced = ballot.decode<Contest>(drawn.encoding)
+  seed = drawn.seed.hex(32)
+  observe(announced, drawn.encoding[1..], seed, drawn.order, rotated.ballots)
+  observe(announced, drawn.encoding, seed, drawn.order, rotated.ballots[1..])
+  observe(announced, drawn.encoding, seed, drawn.order, rotated.ballots)
 """
 
 
@@ -168,10 +170,12 @@ def main():
     assert release_prints(UNPROVABLE + ROTATED, CHECK) == "0\n0"
 
     imports, declarations = readme_program()
-    assert release_prints(declarations, OBSERVE, imports).splitlines()[-3:] == [
+    assert release_prints(declarations, OBSERVE, imports).splitlines()[-5:] == [
+        "The bytes aren't those of the announced record.",
+        "this isn't a canonical encoding",
         "This can't be checked: the bytes are damaged, or aren't this type of record.",
         "North is missing",
-        "All is as the bytes give it.",
+        "All is well.",
     ]
 
 

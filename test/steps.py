@@ -9,14 +9,14 @@ import tempfile
 HELPERS = """
 import system { FakeStdout }
 
-const all_is_well = "All is as the bytes give it."
+const all_is_well = "All is well."
 
 // Returns the lines that the steps print.
-fn told(_announced: Contest, published: ballot.RotatedDraw<Text>) -> List<Text> {
+fn told(announced: Contest, published: ballot.RotatedDraw<Text>) -> List<Text> {
   drawn = published.draw
   var stdout = FakeStdout.new()
   with Console = edit stdout {
-    observe(drawn.encoding, drawn.seed.hex(32), drawn.order, published.ballots)
+    observe(announced, drawn.encoding, drawn.seed.hex(32), drawn.order, published.ballots)
   }
 
   stdout.out.utf8_lossy().lines().map(line => Text(line))
@@ -43,6 +43,17 @@ test "the draw of another record than the announced one doesn't pass" {
   expect told(mayor(), rigged) == [
     "The bytes aren't those of the announced record.",
     `title: we have "Mayor", and they have "Mayor "`,
+  ]
+}
+
+test "differences are shown even if the bytes can't be checked" {
+  var published = ballot.draw_ballots(mayor())
+  published.draw.encoding = published.draw.encoding.replace("title", "titlf")
+  expect told(mayor(), published) == [
+    "The bytes aren't those of the announced record.",
+    `title: we have "Mayor", and they have no such value`,
+    `titlf: we have no such value, and they have "Mayor"`,
+    "This can't be checked: the bytes are damaged, or aren't this type of record.",
   ]
 }
 
