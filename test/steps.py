@@ -57,6 +57,20 @@ test "differences are shown even if the bytes can't be checked" {
   ]
 }
 
+test "the right tally passes, and a wrong one doesn't" {
+  var published = ballot.draw_ballots(mayor())
+  published.tally = [
+    ballot.Tally { candidate: "Ben", precincts: 2, voters: 1600 },
+    ballot.Tally { candidate: "Ada", precincts: 2, voters: 600 },
+    ballot.Tally { candidate: "Cleo", precincts: 1, voters: 400 },
+  ]
+  expect told(mayor(), published) == [all_is_well]
+
+  published.tally[0].voters = 1500
+  expect told(mayor(), published)
+    == ["The tally is wrong.", "[0].voters: we have 1600, and they have 1500"]
+}
+
 type Position = Int where 0 <= it < 3
 
 type Change =
