@@ -117,6 +117,50 @@ test "only the announced record passes, and each difference is shown" (changes: 
     expect lines.any(shown => shown.starts_with("{path}: ") and shown.ends_with("they have {value}"))
   }
 }
+
+// There's a slip for each part of what an office publishes.
+type Slip =
+  | flip_byte(at: u8, bits: u8)
+  | flip_seed(bits: u64)
+  | swap_drawn(Position, Position)
+  | swap_on_ballot(ballot: Position, Position, Position)
+  | drop_ballot
+  | extend_tallied_name(Position, Text)
+  | add_precincts(Position, i8)
+  | add_voters(Position, i8)
+  | swap_rows(Position, Position)
+  | repeat_row(Position)
+  | drop_row
+
+fn with_slip(take published: ballot.RotatedDraw<Text>, slip: Slip) -> ballot.RotatedDraw<Text> {
+  match slip {
+    :flip_byte(at, bits) => published.draw.encoding[at] ^= bits
+    :flip_seed(bits) => published.draw.seed.low ^= bits
+    :swap_drawn(a, b) => published.draw.order.swap(a, b)
+    :swap_on_ballot(at, a, b) => published.ballots[at].order.swap(a, b)
+    :drop_ballot => published.ballots.pop()
+    :extend_tallied_name(at, text) => published.tally[at].candidate.add(text)
+    :add_precincts(at, more) => published.tally[at].precincts += more
+    :add_voters(at, more) => published.tally[at].voters += more
+    :swap_rows(a, b) => published.tally.swap(a, b)
+    :repeat_row(at) => published.tally.push(published.tally[at])
+    :drop_row => published.tally.pop()
+  }
+
+  published
+}
+
+test "all is well exactly when all that's published is right" (rule: ballot.RotationRule, slip: Slip) {
+  announced = changed(mayor(), [:set_rule(rule)])
+  right = ballot.draw_ballots(announced)
+  published = with_slip(right, slip)
+  lines = told(announced, published)
+  expect lines.has(all_is_well) == (published == right)
+  expect not lines.is_empty()
+  if published.draw.encoding == right.draw.encoding {
+    expect lines.has("The tally is wrong.") == (published.tally != right.tally)
+  }
+}
 """
 
 # These are for README.md's first record, which has a lottery's numbers and no plan.
@@ -131,6 +175,12 @@ test "only the lottery's own numbers pass" (numbers: List<Int>) {
     published = ballot.RotatedDraw { draw: ballot.draw(used), ballots: [], tally: [] }
     expect told(announced, published).has(all_is_well) == (used == announced)
   }
+}
+
+test "a record with no plan has no tally" (tally: List<ballot.Tally<Text>>) {
+  announced = mayor([4, 17, 31])
+  published = ballot.RotatedDraw { draw: ballot.draw(announced), ballots: [], tally }
+  expect told(announced, published).has(all_is_well) == tally.is_empty()
 }
 """
 
