@@ -23,13 +23,13 @@
 12. The turns are even. For any place and any two candidates, `by_precinct` keeps their counts of
     precincts within one, and `by_voters` keeps their counts of voters within the largest
     precinct's.
-13. The check finds nothing exactly when all that was published is what the bytes give. It
-    overlooks a precinct's name's case and the spaces at its ends, where the name still tells which
-    precinct is meant.
+13. The check covers the seed, the order and the ballots, and no more. It finds nothing exactly when
+    those are what the bytes give. It overlooks a precinct's name's case and the spaces at its ends,
+    where the name still tells which precinct is meant.
 14. The package's own refusals never stop a program that checks what was published.
 15. A finding about one of the plan's precincts spells its name just as the plan does.
 16. README.md's steps for an observer say that all is well only if the bytes are the announced
-    record's, and the seed, the order and the ballots are what those bytes give.
+    record's, and the seed, the order, the ballots and the tally are what those bytes give.
 
 ## Other rules
 - The package applies only its own kind of rotation plan. Rules of an office's own design are

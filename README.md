@@ -3,7 +3,7 @@
 A Stet package that draws the order of the candidates on a ballot, so that any observer can repeat
 the draw. The office designs its own configuration record. The package encodes it field by field,
 hashes the bytes into a seed, and shuffles the candidates with a published generator. It can also
-rotate that order among precincts, and check everything that an office has published.
+rotate that order among precincts, and check a published seed, order and ballots.
 
 Add it with `stet add DIR elections/ballot`, where DIR is this folder.
 
@@ -34,7 +34,7 @@ fn main() {
 |-|-|
 | `draw(configuration)` | The `encoding`, the `seed` and the `order` |
 | `draw_ballots(configuration)` | That `draw`, each precinct's ballot, and a tally of first places |
-| `check<T>(encoding, seed, order, ballots)` | A finding for each thing that isn't what the bytes give |
+| `check<T>(encoding, seed, order, ballots)` | Findings about the seed, the order and the ballots |
 | `encode(configuration)` | The canonical bytes |
 | `decode<T>(encoding)` | The configuration. It fails unless these are exactly its canonical bytes |
 | `seed_of(encoding)` | The 128-bit seed |
@@ -48,8 +48,9 @@ first, and leave one field, such as `lottery` above, for a public random number 
 Publish its type and its `candidates` function too, since the bytes don't say which list is drawn.
 
 **Bytes from a stranger can be made costly to read.** A megabyte can have gigabytes of readable
-lines, and deep nesting can make `decode` slow, or panic, for a type that contains itself. The
-package sets no limits, so put your own around `decode`, `describe`, `differences` and `check`:
+lines, or stand for gigabytes of ballots, and deep nesting can make `decode` slow, or panic, for a
+type that contains itself. The package sets no limits, so put your own around `decode`, `describe`,
+`differences` and `check`, and around `draw_ballots` for a record that you've decoded:
 
 ```stet
 limits = tasks.Limits { cpu: :total(2s), memory: 256 << 20 }
@@ -117,8 +118,9 @@ An observer needs the record's type, with its lines for `Configuration` and `Rot
 in from the lottery itself. **Don't decode it from the published bytes,** since it's what shows that
 the office didn't change them to get an order that it likes.
 
-The ballots can be in any sequence, each as `Ballot { precinct, order }`. For a record with no plan,
-pass none.
+The ballots can be in any sequence, each as `Ballot { precinct, order }`. The tally's rows follow
+the drawn order, each as `Tally { candidate, precincts, voters }`. For a record with no plan, pass
+`[]` for both. If the bytes come from a stranger, call `observe` under the limits above.
 
 ```stet
 import codec
@@ -130,6 +132,7 @@ fn observe(
   seed: Str,
   order: [Text],
   ballots: [ballot.Ballot<Text>],
+  tally: List<ballot.Tally<Text>>,
 ) {
   digits = codec.from_hex(seed) else []
   if digits.size != 16 { return Console.print("A seed has 32 hex digits.") }
@@ -147,7 +150,16 @@ fn observe(
 
   for finding in findings { Console.print("{finding}") }
 
-  if bytes == announced_bytes and findings.is_empty() { Console.print("All is well.") }
+  record = ballot.decode<Contest>(bytes)
+  right_tally = ballot.draw_ballots(record).tally catch ballot.PlanRefusal.no_plan { [] }
+  if tally != right_tally {
+    Console.print("The tally is wrong.")
+    show_differences(ballot.encode(right_tally), ballot.encode(tally))
+  }
+
+  if bytes == announced_bytes and findings.is_empty() and tally == right_tally {
+    Console.print("All is well.")
+  }
 }
 
 fn show_differences(ours: [u8], theirs: [u8]) {
@@ -156,8 +168,9 @@ fn show_differences(ours: [u8], theirs: [u8]) {
 }
 ```
 
-`check` compares with what the bytes alone give, so it can't tell whether they're the announced
-record's. Its findings come in this order, except that those of the plan's precincts go by its list:
+**`check` covers the seed, the order and the ballots, and no more.** It compares them with what the
+bytes alone give, so it takes the other steps to catch a changed record or a wrong tally. Its
+findings come in this order, except that those of the plan's precincts go by its list:
 
 | Finding | How it prints, if the candidates can be printed |
 |-|-|

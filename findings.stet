@@ -56,8 +56,9 @@ Undecodable is Shown {
   }
 }
 
-// Compares what was published with what its bytes alone give, and returns every finding: first the
-// seed, then the drawn order, the plan's precincts as they're listed, and the names that it lacks.
+// Compares a seed, an order and ballots with what the bytes alone give, and returns every finding:
+// first the seed, then the drawn order, the plan's precincts as they're listed, and the names that
+// it lacks. It doesn't look at a tally, or at whether the bytes are the announced record's.
 // The ballots can be in any sequence. Their precincts' names may differ from the plan's in case and
 // in spaces at either end, unless only that tells two precincts apart. A record that has no plan
 // has no ballots.
@@ -67,7 +68,7 @@ pub fn check<T: Rotated>(
   order: [T.Candidate],
   ballots: [Ballot<T.Candidate>] = [],
 ) -> List<Finding<T.Candidate>> fails Undecodable | DrawRefusal | PlanRefusal {
-  // Nothing is found exactly when all that was published is what the bytes give.
+  // Nothing is found exactly when the seed, the order and the ballots are what the bytes give.
   claim if succeeds {
     record = decode<T>(encoding)
     right = generator.shuffled(record.candidates(), seed_of(encoding))

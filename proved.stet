@@ -211,9 +211,9 @@ proof fn counts_shift(
   }
 }
 
-// The check finds nothing exactly when what was published is what the office's call gives for those
-// bytes, with the ballots in any sequence, and under any names that stand for their precincts. It
-// fails exactly when that call gives nothing.
+// The check finds nothing exactly when it has the seed, the order and the ballots that the office's
+// call gives for those bytes, with the ballots in any sequence, and under any names that stand for
+// their precincts. It fails exactly when that call gives nothing.
 pub fn only_the_right_ballots_pass(
   encoding: [u8],
   seed: U128,

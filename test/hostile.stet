@@ -39,6 +39,14 @@ fn main() {
     not is_stopped(() => { _ = ballot.check<Contest>(vast.encoding, vast.seed, []) }),
     "a vast plan is checked",
   )
+
+  // An observer's steps do make them, to get the tally.
+  check(
+    is_stopped(() => {
+      _ = ballot.draw_ballots(ballot.decode<Contest>(vast.encoding))
+    }),
+    "making a vast plan's ballots is stopped",
+  )
 }
 
 fn is_stopped<E: Copy>(work: concurrent fn() fails E) -> Bool fails E {

@@ -129,9 +129,9 @@ OBSERVE = """
   drawn = rotated.draw
   announced = ballot.decode<Contest>(drawn.encoding)
   seed = drawn.seed.hex(32)
-  observe(announced, drawn.encoding[1..], seed, drawn.order, rotated.ballots)
-  observe(announced, drawn.encoding, seed, drawn.order, rotated.ballots[1..])
-  observe(announced, drawn.encoding, seed, drawn.order, rotated.ballots)
+  observe(announced, drawn.encoding[1..], seed, drawn.order, rotated.ballots, rotated.tally)
+  observe(announced, drawn.encoding, seed, drawn.order, rotated.ballots[1..], rotated.tally)
+  observe(announced, drawn.encoding, seed, drawn.order, rotated.ballots, rotated.tally)
 """
 
 

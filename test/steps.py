@@ -16,7 +16,8 @@ fn told(announced: Contest, published: ballot.RotatedDraw<Text>) -> List<Text> {
   drawn = published.draw
   var stdout = FakeStdout.new()
   with Console = edit stdout {
-    observe(announced, drawn.encoding, drawn.seed.hex(32), drawn.order, published.ballots)
+    seed = drawn.seed.hex(32)
+    observe(announced, drawn.encoding, seed, drawn.order, published.ballots, published.tally)
   }
 
   stdout.out.utf8_lossy().lines().map(line => Text(line))
