@@ -30,6 +30,8 @@
 15. A finding about one of the plan's precincts spells its name just as the plan does.
 16. README.md's steps for an observer say that all is well only if the bytes are the announced
     record's, and the seed, the order, the ballots and the tally are what those bytes give.
+17. Two names that both print bare in a finding or a refusal never differ only by an invisible
+    character, by the kind of a space, or by how an accent is composed.
 
 ## Other rules
 - The package applies only its own kind of rotation plan. Rules of an office's own design are
@@ -52,5 +54,3 @@
   same way, so an office's own record counts if it has just a plan's fields and values.
 - `describe` lists a record's fields alphabetically, and a set or a map in its encoded order. It and
   `differences` refuse bytes that aren't canonical, and say where.
-- A finding or a refusal prints a name as it is. But one that's empty, has a space at either end or
-  holds a character that's unsafe to print is quoted, as `describe` shows it.

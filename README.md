@@ -197,6 +197,17 @@ about one of the plan's precincts spells its name as the plan does.
 If the plan itself has names that are alike, such as North and NORTH, give those just as it spells
 them, since nothing else tells them apart. Any other spelling of them is a name that the plan lacks.
 
+**A name is quoted if it could hide something.** A finding or a refusal then shows it as `describe`
+would, as in `the plan has no "Peña" ("Pen\u{303}a")`. That's a name that:
+- is empty, or has a space at either end,
+- holds any white space other than U+0020, a character that Unicode calls default ignorable, such as
+  a zero-width space, or one that's unsafe to print, such as a control character, or
+- isn't in Unicode's composed form, NFC.
+
+Any other name prints bare, in any alphabet. So a Cyrillic о can still pass for a Latin o, and a
+symbol that's drawn blank, such as U+2800, for a space. To see a name's exact spelling, print
+`ballot.describe(ballot.encode(name))`, which gives `"Nоrth" ("N\u{43e}rth")`.
+
 `check` fails with `Undecodable` if the bytes don't decode, and with a `DrawRefusal` or a
 `PlanRefusal` if their record would be refused. None of the package's refusals panics there. But the
 type's own code still can, as with `else panic("…")` in `candidates`, and `tasks.isolated` catches
@@ -319,6 +330,11 @@ The proofs are about calls that return. That each call ends, and has enough stac
 **Proved for any plan and any number of candidates:** each precinct has one shift, and under `fixed`
 it's 0. For any two shifts, `by_precinct` keeps their counts of precincts within one, and
 `by_voters` keeps their counts of voters within the largest precinct's.
+
+**Proved for any two names:** if they differ only by default ignorable characters, by the kind of a
+space or by how an accent is composed, the finding that a precinct is missing quotes at least one.
+That takes Stet's Unicode tables as given. The other findings and the refusal print a name with the
+same code, which is only tested, and so is just which names are quoted.
 
 **Proved for samples.** The prover works on one type at a time, so proved.stet has sample records.
 These are proved for every value of five of them, which between them hold texts, numbers, dates,

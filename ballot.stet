@@ -17,6 +17,7 @@ part ballots, findings
 import sha256
 import type_parts
 import u128 { U128 }
+import unicode
 import ./contents
 import ./fields
 import ./frames
