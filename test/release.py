@@ -9,6 +9,8 @@ import re
 import subprocess
 import tempfile
 
+IMPORTS = "import elections/ballot { Configuration }\n"
+
 PROGRAM = """
 fn larger(a: Int, b: Int) -> Int {
   claim result >= a, result >= b
@@ -74,7 +76,7 @@ Slate is ballot.Rotated {
 
 # The claims that README.md suggests, and one for any type, rest on the package's own.
 RELIANT = """
-pub data Contest { candidates: List<Text>, wards: Set<Int> }
+pub data Contest { candidates: List<Text>, extra: Set<Item> }
 
 pub Contest is Configuration {
   fn candidates(self) -> [Text] { @candidates }
@@ -96,8 +98,28 @@ pub fn anything_reads_back<T: ballot.Canonical>(value: T) -> Bool {
   (ballot.decode<T>(ballot.encode(value)) == value) catch _ { false }
 }
 
-fn contest() -> Contest { Contest { candidates: ["Ada"], wards: Set.of([2, 10]) } }
+fn contest() -> Contest { Contest { candidates: ["Ada"], extra: Set.of(items()) } }
 """
+
+# Each of these is tried as the items of that record's set.
+ITEMS = [
+    """
+pub type Item = Int
+fn items() -> List<Item> { [2, 10] }
+""",
+    """
+pub type Item = time.Date
+fn items() -> List<Item> { [time.Date { year: 2027, month: 3, day: 9 }] }
+""",
+    """
+pub data Item { site: Text, booths: Int }
+fn items() -> List<Item> { [Item { site: "Library", booths: 4 }] }
+""",
+    """
+pub type Item = distinct Text
+fn items() -> List<Item> { [Item("North")] }
+""",
+]
 
 DRAW = """
   drawn = ballot.draw(contest())
@@ -144,7 +166,7 @@ def readme_program():
     return imports, "".join(line for line in lines if not line.startswith("import "))
 
 
-def release_prints(declarations, body, imports="import elections/ballot { Configuration }\n"):
+def release_prints(declarations, body, imports=IMPORTS):
     package = pathlib.Path.cwd()
     with tempfile.TemporaryDirectory(prefix="office-") as name:
         folder = pathlib.Path(name)
@@ -163,7 +185,9 @@ def release_prints(declarations, body, imports="import elections/ballot { Config
 
 
 def main():
-    assert release_prints(RELIANT, EACH_CALL) == "true"
+    for items in ITEMS:
+        assert release_prints(items + RELIANT, EACH_CALL, IMPORTS + "import time\n") == "true"
+
     assert release_prints(NESTED, DRAW) == "823fb4484a032ce545da0bcf0a2bcd0d: Ben, Ada, Cleo"
     assert release_prints(NESTED, ENCODE) == "305"
     assert release_prints(UNPROVABLE, EACH_CALL) == "true"
