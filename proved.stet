@@ -34,6 +34,17 @@ pub type Percent = Decimal(2)
 pub data Schedule { date: time.Date, closes: Moment, lasts: Duration, share: Percent, letter: Char }
 pub data Widths { signed: (i8, i16, i32), unsigned: (u8, u16, u32, u64) }
 
+// A set's proofs are made again for each type of item, so this has one of each kind.
+pub data Sets {
+  records: Set<Candidate>,
+  dates: Set<time.Date>,
+  tuples: Set<(Text, Int)>,
+  variants: Set<Text?>,
+  lists: Set<List<Text>>,
+  wrapped: (Set<District>, Set<Step>),
+  scalars: (Set<Text>, Set<Percent>, Set<Moment>),
+}
+
 pub Slate is Configuration {
   fn candidates(self) -> [Candidate] { @candidates }
 }
@@ -91,6 +102,12 @@ pub fn schedules_keep_the_laws(a: Schedule, b: Schedule) -> Bool {
 }
 
 pub fn widths_keep_the_laws(a: Widths, b: Widths) -> Bool {
+  claim result
+
+  keeps_the_laws(a, b)
+}
+
+pub fn sets_keep_the_laws(a: Sets, b: Sets) -> Bool {
   claim result
 
   keeps_the_laws(a, b)
