@@ -337,7 +337,7 @@ That takes Stet's Unicode tables as given. The other findings and the refusal pr
 same code, which is only tested, and so is just which names are quoted.
 
 **Proved for samples.** The prover works on one type at a time, so proved.stet has sample records.
-These are proved for every value of five of them, which between them hold texts, numbers, dates,
+These are proved for every value of six of them, which between them hold texts, numbers, dates,
 collections and variants:
 - Two configurations of one type have the same bytes if they're equal, and only then.
 - Decoding an encoding gives back the configuration.
@@ -372,10 +372,10 @@ This is proved for every value of one sample that has no plan:
 
 To have the laws of the encoding and the draw proved for your own record, claim them of it in your
 program, as above, or as in `claim ballot.decode<Contest>(ballot.encode(contest)) == contest`. The
-prover can't always follow those for a type that contains both itself and a map or a set, for a set
-of tuples, or for a `where` about a map's or a set's items. That only stops a release whose own
-claims rely on this package's. Any other program can draw, encode and decode such a type.
-test/release.py releases some that do.
+prover can't always follow those for a type that contains both itself and a map or a set, or for a
+`where` about a map's or a set's items. That only stops a release whose own claims rely on this
+package's. Any other program can draw, encode and decode such a type. test/release.py releases some
+that do.
 
 **Checked when your program is built:** that the record holds none of the things that stop the
 build. test/refused.sh tries each of them.

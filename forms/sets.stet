@@ -12,7 +12,7 @@ Set<K: Canonical + Key + Copy> is Canonical {
     prove every other: Set<K> {
       if self == other { other.form() == @form() }
     } by {
-      same_members_permute(other.keys(), @keys())
+      equal_sets_share_items(self, other)
       unordered.order_is_ignored(kinds.set, forms_of(other.keys()), forms_of(@keys()))
     }
 
@@ -53,6 +53,24 @@ fn read_set<K: Canonical + Key + Copy>(forms: [[u8]]) -> Set<K>? {
   }
 
   found
+}
+
+// These lemmas are kept small, because each importer proves them again for its own types of set.
+proof fn equal_sets_share_items<K: Key + Copy>(a: Set<K>, b: Set<K>) {
+  require a == b
+
+  claim is_permutation(b.keys(), a.keys())
+
+  prove every key: K { a.has(key) == b.has(key) }
+
+  lists_each_item_once(a)
+  lists_each_item_once(b)
+  same_members_permute(b.keys(), a.keys())
+}
+
+proof fn lists_each_item_once<K: Key + Copy>(set: Set<K>) {
+  claim set.keys().all_distinct(key => key)
+  claim every key: K { set.keys().has(key) == set.has(key) }
 }
 
 proof fn same_members_permute<K: Key>(a: [K], b: [K]) {
