@@ -377,6 +377,15 @@ prover can't always follow those for a type that contains both itself and a map 
 package's. Any other program can draw, encode and decode such a type. test/release.py releases some
 that do.
 
+**Size is a limit too,** for the claim that decoding gives the record back. These are rough, and a
+release that's near one takes minutes:
+
+| Type | Has been proved with | Has failed with |
+|-|-|-|
+| A variant | 200 cases | 254 cases |
+| A record | 80 fields | 100 fields |
+| One case of a variant | 8 values | 10 values |
+
 **Checked when your program is built:** that the record holds none of the things that stop the
 build. test/refused.sh tries each of them.
 
