@@ -1,11 +1,7 @@
 # Notes
 
 ## Open questions
-- A plan may list precincts whose names differ only in case or in spaces at the ends, such as North
-  and NORTH. If the check overlooked that there, it would report the office's own ballots as given
-  more than once, or let one ballot stand for two precincts, against rule 13. Refusing the plan
-  would take away its ballots. So just those precincts are still matched byte for byte, and a third
-  spelling, such as "north", is a name that the plan lacks. Should that get a finding of its own?
+None.
 
 ## Rules that must always hold
 1. Anyone who holds an equal record gets the same bytes, the same seed and the same order.
@@ -40,6 +36,8 @@
 - Within a plan, names are compared byte for byte, so "North" and "north" are two precincts, and a
   name may be empty. If several names are repeated, the refusal gives the one whose repeat comes
   first.
+- Where a plan's names are alike, such as North and NORTH, a third spelling, such as "north", gets
+  no finding of its own. It's a name that the plan lacks.
 - To the check, a name of nothing but spaces matches the empty name.
 - A record with no plan gets no ballots. In its check, any ballot is for a name that the plan lacks.
 - A published ballot is compared with the order that the bytes give, even if another was published.
