@@ -27,7 +27,7 @@ None.
 16. README.md's steps for an observer say that all is well only if the bytes are the announced
     record's, and the seed, the order, the ballots and the tally are what those bytes give.
 17. Two names that both print bare in a finding or a refusal never differ only by an invisible
-    character, by the kind of a space, or by how an accent is composed.
+    (default ignorable) character, by the kind of a space, or by how an accent is composed.
 
 ## Other rules
 - The package applies only its own kind of rotation plan. Rules of an office's own design are

@@ -149,7 +149,7 @@ CHECK = """
 OBSERVE = """
   rotated = publish()
   drawn = rotated.draw
-  announced = ballot.decode<Contest>(drawn.encoding)
+  announced = ballot.decode<Contest>(drawn.encoding)  // test/steps.py tries other records.
   seed = drawn.seed.hex(32)
   observe(announced, drawn.encoding[1..], seed, drawn.order, rotated.ballots, rotated.tally)
   observe(announced, drawn.encoding, seed, drawn.order, rotated.ballots[1..], rotated.tally)

@@ -115,7 +115,7 @@ test "only the announced record passes, and each difference is shown" (changes: 
   for line in readable_lines(used).filter(line => not readable_lines(mayor()).has(line)) {
     (path, rest) = line.cut_text(" = ")
     value = rest else panic("each of a record's lines has a path")
-    expect lines.any(shown => shown.starts_with("{path}: ") and shown.ends_with("they have {value}"))
+    expect lines.any(one => one.starts_with("{path}: ") and one.ends_with("they have {value}"))
   }
 }
 
@@ -151,7 +151,7 @@ fn with_slip(take published: ballot.RotatedDraw<Text>, slip: Slip) -> ballot.Rot
   published
 }
 
-test "all is well exactly when all that's published is right" (rule: ballot.RotationRule, slip: Slip) {
+test "all is well exactly when nothing slipped" (rule: ballot.RotationRule, slip: Slip) {
   announced = changed(mayor(), [:set_rule(rule)])
   right = ballot.draw_ballots(announced)
   published = with_slip(right, slip)
