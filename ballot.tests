@@ -43,6 +43,14 @@ test "bytes of another type are refused" {
   expect decode<Int>("i9223372036854775808") fails :wrong_type
 }
 
+data Office { title: Text, seats: Int = 1 }
+data OnlyTitle { title: Text }
+
+test "a default is encoded like any other value, and decoding doesn't fill one in" {
+  expect describe(encode(Office { title: "Mayor" })) == "seats = 1\ntitle = \"Mayor\""
+  expect decode<Office>(encode(OnlyTitle { title: "Mayor" })) fails :wrong_type
+}
+
 test "decoding can't break a record's rule" {
   expect decode<Seats>(encode(AnySeats { open: 4, total: 3 })) fails :wrong_type
 }
@@ -555,6 +563,21 @@ test "each of a draw's refusals can be had as a failure that says why" {
   expect try_draw(Holding<AscendingSet> { names: ["A"], held: Set.of([2, 10]) }) fails :unreadable
   expect "{DrawRefusal.candidates_not_whole}"
     == "the candidates aren't one whole list in the record"
+}
+
+fn why_no_ballots<T: Rotated>(contest: T) -> Text {
+  _ = draw_ballots(contest) catch refusal { return "{refusal}" }
+  "it isn't refused"
+}
+
+test "a record that can't be drawn is refused for that, and not for having no plan" {
+  lists = Map.of_pairs<Text, List<Text>>([("y", ["C", "D"]), ("x", ["A", "B"])])
+  expect why_no_ballots(FirstList { lists })
+    == "an observer who decodes the record would get other candidates"
+
+  held = AscendingField { wards: Set.of([2, 10]) }
+  expect why_no_ballots(Holding { names: ["A"], held })
+    == "the record's own rules wouldn't let its bytes be decoded"
 }
 
 type Seating = in_case(open: Int, total: Int) | in_record(Seats)

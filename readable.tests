@@ -1,4 +1,5 @@
 import ./ballot { Difference, describe, differences, encode }
+import ./tests/contests { mayor }
 
 type Rotation = fixed | by_batch(size: Int, step: Int)
 data Candidate { name: Text, is_incumbent: Bool }
@@ -48,6 +49,30 @@ test "each value has a line, with the fields in alphabetical order" {
     """
 }
 
+data Wards { wards: Set<Int>, seats: Map<Text, Int> }
+
+test "a set and a map are listed in their encoded order" {
+  seats = Map.of_pairs<Text, Int>([("Harbor", 1), ("North", 2), ("West", 3)])
+  expect describe(encode(Wards { wards: Set.of([1, 2, 10]), seats })) == """
+    seats = map of 3
+    seats["West"] = 3
+    seats["North"] = 2
+    seats["Harbor"] = 1
+    wards = set of 3
+    wards[0] = 1
+    wards[1] = 10
+    wards[2] = 2
+    """
+}
+
+type UnnamedFirst = | rot(Int, size: Int)
+type UnnamedLast = | rot(size: Int, Int)
+
+test "a value that has no name goes by its position among all of a case's values" {
+  expect describe(encode(UnnamedFirst.rot(3, size: 50))) == ":rot\n0 = 3\nsize = 50"
+  expect describe(encode(UnnamedLast.rot(size: 50, 3))) == ":rot\n1 = 3\nsize = 50"
+}
+
 test "every configuration can be described" (contest: Contest) {
   expect describe(encode(contest)) succeeds
 }
@@ -78,6 +103,16 @@ test "text that isn't UTF-8, and items that repeat or are out of order, are refu
 test "a refusal says where" {
   expect "{Malformed { path: "seats" }}" == "seats isn't canonical"
   expect "{Malformed { path: "" }}" == "this isn't a canonical encoding"
+}
+
+test "a refusal gives the whole path, whichever side of a dispute is damaged" {
+  right = encode(mayor(:by_precinct))
+  damaged = right.replace("i900", "i090")
+  refusal = Malformed { path: "rotation.precincts[0].voters" }
+  expect "{refusal}" == "rotation.precincts[0].voters isn't canonical"
+  expect describe(damaged) fails Malformed { path: "rotation.precincts[0].voters" }
+  expect differences(right, damaged) fails Malformed { path: "rotation.precincts[0].voters" }
+  expect differences(damaged, right) fails Malformed { path: "rotation.precincts[0].voters" }
 }
 
 fn dispute(ours: [u8], theirs: [u8]) -> List<Text> {

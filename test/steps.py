@@ -13,10 +13,13 @@ const all_is_well = "All is well."
 
 // Returns the lines that the steps print.
 fn told(announced: Contest, published: ballot.RotatedDraw<Text>) -> List<Text> {
+  told_with_seed(announced, published, published.draw.seed.hex(32))
+}
+
+fn told_with_seed(announced: Contest, published: ballot.RotatedDraw<Text>, seed: Str) -> List<Text> {
   drawn = published.draw
   var stdout = FakeStdout.new()
   with Console = edit stdout {
-    seed = drawn.seed.hex(32)
     observe(announced, drawn.encoding, seed, drawn.order, published.ballots, published.tally)
   }
 
@@ -70,6 +73,14 @@ test "the right tally passes, and a wrong one doesn't" {
   published.tally[0].voters = 1500
   expect told(mayor(), published)
     == ["The tally is wrong.", "[0].voters: we have 1600, and they have 1500"]
+}
+
+test "a seed can be in capitals, but has to be 32 hex digits" {
+  published = ballot.draw_ballots(mayor())
+  expect told_with_seed(mayor(), published, "C22E30D7DC93F7C584FA6C583FCFA584") == [all_is_well]
+
+  mistyped = each("c22e30d7dc93f7c584fa6c583fcfa58", "c22e30d7dc93f7c584fa6c583fcfa58g")
+  expect told_with_seed(mayor(), published, mistyped) == ["A seed has 32 hex digits."]
 }
 
 type Position = Int where 0 <= it < 3

@@ -97,6 +97,13 @@ test "a record that can't have ballots is refused with a reason, and can still b
   expect reason(race()) == "the record has no rotation plan"
 }
 
+test "a fault in the plan is given before a lack of candidates" {
+  expect reason(Contest { ..mayor_in(:by_precinct, []), candidates: [] })
+    == "the plan has no precincts"
+  expect reason(Contest { ..mayor_in(:by_precinct, [("North", 9), ("North", 2)]), candidates: [] })
+    == "the plan lists North more than once"
+}
+
 test "names that differ at all are different precincts" {
   contest = mayor_in(:fixed, [("North", 1), ("north", 1), ("North ", 1), ("", 1)])
   expect draw_ballots(contest).ballots.size == 4
@@ -160,6 +167,43 @@ test "a plan isn't put together from other fields, or found in a text that spell
   memo = ballot.encode(plan).utf8() else panic("its frames are short enough to be ASCII")
   contest = Scattered { candidates: ["Ada"], rule: plan.rule, precincts: plan.precincts, memo }
   expect draw_ballots(contest) fails :plan_not_whole
+}
+
+// An office's own types, which have just a plan's fields.
+type OwnRule = fixed | by_precinct
+data OwnPrecinct { name: Text, voters: u16 }
+data OwnPlan { rule: OwnRule, precincts: List<OwnPrecinct> }
+data OwnContest { title: Text, candidates: List<Text>, rotation: OwnPlan }
+
+OwnContest is Configuration {
+  fn candidates(self) -> [Text] { @candidates }
+}
+
+OwnContest is Rotated {
+  fn plan(self) -> RotationPlan? {
+    RotationPlan {
+      rule: if @rotation.rule is :fixed { :fixed } else { :by_precinct },
+      precincts: @rotation.precincts.map(own => Precinct { name: own.name, voters: own.voters }),
+    }
+  }
+}
+
+test "a plan may be kept in an office's own types, if they have the same bytes" {
+  sizes: List<(Str, u16)> = [
+    ("North", 900),
+    ("East", 200),
+    ("South", 400),
+    ("West", 700),
+    ("Harbor", 400),
+  ]
+  precincts = sizes.map(((name, voters)) => OwnPrecinct { name, voters })
+  rotation = OwnPlan { rule: :by_precinct, precincts }
+  rotated =
+    draw_ballots(OwnContest { title: "Mayor", candidates: ["Ada", "Ben", "Cleo"], rotation })
+  expect rotated.draw.seed.hex(32) == "c22e30d7dc93f7c584fa6c583fcfa584"
+  expect rotated.draw.order == ["Ben", "Ada", "Cleo"]
+  expect rotated.ballots.map(one => one.order[0]) == ["Ben", "Ada", "Cleo", "Ben", "Ada"]
+  expect rotated.tally.map(row => row.voters) == [1600, 600, 400]
 }
 
 // An office that rotated by hand may have taken the name `plan`.
