@@ -17,16 +17,15 @@ part ballots, findings
 import sha256
 import type_parts
 import u128 { U128 }
-import unicode
 import ./contents
 import ./fields
 import ./frames
 import ./generator
 import ./kinds
 import ./matching
+import ./quoting { in_sentence }
 import ./readable { text_at }
 import ./reading/printed
-import ./reading/spelling
 import ./rotation
 import ./unordered
 
