@@ -84,7 +84,9 @@ pub fn check<T: Rotated>(
 
   findings + match checked_plan(configuration, encoding) {
     some(plan) => check_ballots(ballots, drawn.order, plan.precincts, plan.shifts(drawn.order.size))
-    none => check_ballots(ballots, drawn.order, [], [])
+
+    // A record with no plan has no precincts, so any ballot is for a name that it lacks.
+    none => not_in_plan<T.Candidate>(ballots.map(one => one.precinct))
   }
 }
 
@@ -102,12 +104,10 @@ fn check_ballots<C: Owned + Equal + Copy>(
     result.is_empty() == are_right_ballots(ballots, drawn, precincts, shifts)
   }
 
-  claim if precincts.is_empty() and ballots.first() is not none { not result.is_empty() }
   claim every finding in result { is_spelled_as_planned(finding, precincts) }
 
-  names = ballots.map(one => one.precinct)
-  matches = matching.find_each(names, precincts)
-  given = positions_by_precinct(matches, precincts.size)
+  matching.Matches { by_precinct, unmatched } =
+    matching.match_names(ballots.map(one => one.precinct), precincts)
   var findings = List<Finding<C>>()
   for at, precinct in precincts {
     invariant if is_distinct {
@@ -119,15 +119,7 @@ fn check_ballots<C: Owned + Equal + Copy>(
     invariant every finding in findings { is_spelled_as_planned(finding, precincts) }
 
     name = precinct.name
-    prove if is_distinct {
-      given[at].size == ballots.count(one => matching.stands_for(one.precinct, name, precincts))
-    } by {
-      prove every i, one in ballots {
-        (matches[i] == at) == matching.stands_for(one.precinct, name, precincts)
-      }
-    }
-
-    match given[at] {
+    match by_precinct[at] {
       [] => findings.push(:missing(name))
       [only] => {
         // The right ballots are made one at a time, as short bytes can stand for very many.
@@ -140,49 +132,15 @@ fn check_ballots<C: Owned + Equal + Copy>(
     }
   }
 
-  prove every i, one in ballots {
-    if is_distinct and matches[i] is some(at) {
-      matching.stands_for(one.precinct, precincts[at].name, precincts)
-    }
-  }
-
-  findings + unmatched(names, matches).map(name => Finding<C>.not_in_plan(name))
+  findings + not_in_plan<C>(unmatched)
 }
 
-// Returns the names that have no precinct. Of those that are alike, it keeps the first.
-fn unmatched(names: [Text], matches: [Int?]) -> List<Text> {
-  require matches.size == names.size
+// Returns the findings for names that have no precinct. Names that are alike share one.
+fn not_in_plan<C: Owned>(names: [Text]) -> List<Finding<C>> {
+  claim result.is_empty() == names.is_empty()
+  claim every finding in result { finding is :not_in_plan(_) }
 
-  claim result.is_empty() == every found in matches { found is not none }
-
-  var others = Map<Text, Text>()
-  for at, name in names {
-    invariant others.is_empty() == every i in 0..at { matches[i] is not none }
-
-    if matches[at] is none { _ = others.get_or_insert(matching.key_of(name), name) }
-  }
-
-  others.values()
-}
-
-// Returns where the ballots of each of `count` precincts are.
-fn positions_by_precinct(matches: [Int?], count: Size) -> List<List<Int>> {
-  require every found in matches {
-    if found is some(precinct) { 0 <= precinct < count }
-  }
-
-  claim result.size == count
-  claim every precinct, positions in result {
-    positions.size == matches.count(found => found == precinct)
-      and every at in positions { 0 <= at < matches.size and matches[at] == precinct }
-  }
-
-  var given = List.filled(count, List<Int>())
-  for at, found in matches {
-    if found is some(precinct) { given[precinct].push(at) }
-  }
-
-  given
+  matching.without_repeats(names).map(name => Finding<C>.not_in_plan(name))
 }
 
 fn first_mismatch<C: Owned + Equal + Copy>(expected: [C], found: [C]) -> Mismatch<C>? {

@@ -4,8 +4,80 @@
 import unicode
 import ./rotation { Precinct }
 
+// `by_precinct` has the positions of the names that stand for each precinct, and `unmatched` has
+// the other names, as they were given.
+pub data Matches { by_precinct: List<List<Int>>, unmatched: List<Text> }
+
+// Sorts out some names among a plan's precincts.
+pub fn match_names(names: [Text], precincts: [Precinct]) -> Matches {
+  spec is_distinct = precincts.all_distinct(precinct => precinct.name)
+
+  claim result.by_precinct.size == precincts.size
+  claim every positions in result.by_precinct {
+    every i in positions { 0 <= i < names.size }
+  }
+
+  claim if is_distinct {
+    every at, precinct in precincts {
+      result.by_precinct[at].size == names.count(name => stands_for(name, precinct.name, precincts))
+        and every i in result.by_precinct[at] { stands_for(names[i], precinct.name, precincts) }
+    }
+  }
+
+  claim if is_distinct {
+    result.unmatched.is_empty() == every name in names {
+      precincts.any(precinct => stands_for(name, precinct.name, precincts))
+    }
+  }
+
+  matches = find_each(names, precincts)
+  var by_precinct = List.filled(precincts.size, List<Int>()), unmatched = List<Text>()
+  for done, found in matches {
+    invariant unmatched.is_empty() == every i in 0..done { matches[i] is not none }
+    invariant by_precinct.size == precincts.size
+    invariant every at, positions in by_precinct {
+      positions.size == matches[..done].count(each => each == at)
+        and every i in positions { 0 <= i < done and matches[i] == at }
+    }
+
+    if found is some(at) { by_precinct[at].push(done) } else { unmatched.push(names[done]) }
+  }
+
+  prove every at, precinct in precincts {
+    if is_distinct {
+      by_precinct[at].size == names.count(name => stands_for(name, precinct.name, precincts))
+    }
+  } by {
+    prove every i, name in names {
+      if is_distinct {
+        (matches[i] == at) == stands_for(name, precinct.name, precincts)
+      }
+    }
+  }
+
+  prove every i, name in names {
+    if is_distinct and matches[i] is some(at) { stands_for(name, precincts[at].name, precincts) }
+  }
+
+  Matches { by_precinct, unmatched }
+}
+
+// Returns the names, keeping just the first of any that are alike.
+pub fn without_repeats(names: [Text]) -> List<Text> {
+  claim result.is_empty() == names.is_empty()
+
+  var firsts = Map<Text, Text>()
+  for done, name in names {
+    invariant firsts.is_empty() == (done == 0)
+
+    _ = firsts.get_or_insert(key_of(name), name)
+  }
+
+  firsts.values()
+}
+
 // Two names are alike if they have the same key.
-pub fn key_of(name: Str) -> Text {
+fn key_of(name: Str) -> Text {
   claim result == plain(name)
 
   unicode.fold_simple(name.trim_chars(" "))
@@ -13,7 +85,7 @@ pub fn key_of(name: Str) -> Text {
 
 // Returns the position of the precinct that each name stands for, if there is one. A plan may have
 // precincts that are alike, such as North and NORTH. Only their exact names tell those apart.
-pub fn find_each(names: [Text], precincts: [Precinct]) -> List<Int?> {
+fn find_each(names: [Text], precincts: [Precinct]) -> List<Int?> {
   claim result.size == names.size
   claim every found in result {
     if found is some(at) { 0 <= at < precincts.size }
