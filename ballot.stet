@@ -51,6 +51,8 @@ pub type DecodeError = wrong_type | not_canonical
 // Why a configuration can't be drawn. `draw` panics with these, and other calls fail with them.
 pub type DrawRefusal = candidates_not_whole | candidates_not_repeatable | unreadable
 
+// Each refusal has two wordings. This one may be shown to an observer, so it says what's wrong with
+// the record.
 DrawRefusal is Shown {
   fn text(self) -> Text {
     match self {
@@ -58,6 +60,21 @@ DrawRefusal is Shown {
       :candidates_not_repeatable => "an observer who decodes the record would get other candidates"
       :unreadable => "the record's own rules wouldn't let its bytes be decoded"
     }
+  }
+}
+
+// This one is for the office's programmer, so it gives the rule that their code broke. A panic's
+// message has to be a literal, so it couldn't be made from the other.
+fn panic_with(refusal: DrawRefusal) -> never {
+  match refusal {
+    :candidates_not_whole => panic(
+      "the candidates aren't in the encoding as one whole list: `candidates` has to return all of a list that's in the record"
+    )
+    :candidates_not_repeatable => panic(
+      "an equal record lists other candidates: `candidates` can't depend on a map's or a set's order"
+    )
+    :unreadable =>
+      panic("these bytes wouldn't decode: a type's rule can't depend on a map's or a set's order")
   }
 }
 
@@ -87,48 +104,50 @@ pub fn draw<T: Configuration>(configuration: T) -> Draw<T.Candidate> {
   }
 
   prove T.is_lawful()  // An importer's generic claims need this step.
-  try_draw(configuration) catch refusal {
-    match refusal {
-      :unreadable => panic_as_unreadable()
-      :candidates_not_whole => panic(
-        "the candidates aren't in the encoding as one whole list: `candidates` has to return all of a list that's in the record"
-      )
-      :candidates_not_repeatable => panic(
-        "an equal record lists other candidates: `candidates` can't depend on a map's or a set's order"
-      )
-    }
-  }
+  try_draw(configuration) catch refusal { panic_with(refusal) }
 }
 
 // The same draw, for the calls that fail where `draw` panics.
 fn try_draw<T: Configuration>(configuration: T) -> Draw<T.Candidate> fails DrawRefusal {
   encoding = configuration.to_form()
-  list = frames.pack(kinds.list, write_each(configuration.candidates()))
-  if not contents.has_whole(encoding, list) { fail :candidates_not_whole }
-  if not is_repeatable(configuration, encoding) { fail :candidates_not_repeatable }
+  candidates = configuration.candidates()
+  list = frames.pack(kinds.list, write_each(candidates))
+  match seen_by_observer<T>(list, encoding, other => other.candidates() == candidates) {
+    :same => {}
+    :not_whole => fail :candidates_not_whole
+    :not_repeatable => fail :candidates_not_repeatable
+    :unreadable => fail :unreadable
+  }
 
   seed = seed_of(encoding)
-  Draw { encoding, seed, order: generator.shuffled(configuration.candidates(), seed) }
+  Draw { encoding, seed, order: generator.shuffled(candidates, seed) }
 }
 
-// Returns whether an observer who decodes a configuration's bytes gets the same list of candidates.
-// If every draw passes this, then equal configurations never get different orders.
-fn is_repeatable<T: Configuration>(configuration: T, encoding: [u8]) -> Bool fails DrawRefusal {
+// What an observer, who has only a record's bytes, makes of a part that was picked from the record.
+type Observed = same | not_whole | not_repeatable | unreadable
+
+// The office's own code picks the candidates and the plan from its record. Such a part has to be
+// whole in the record's bytes, and the record that they decode as has to give the same one. If
+// every draw passes this, then equal configurations never get different orders or ballots.
+fn seen_by_observer<T: Canonical>(
+  part: [u8],
+  encoding: [u8],
+  gives_same: fn(T) -> Bool,
+) -> Observed {
+  require part.first() is some(kinds.list | kinds.record)
+
+  claim if result is :same { contents.holds(encoding, part) and encoding.contains(part) }
+
+  if not contents.has_whole(encoding, part) { return :not_whole }
+
+  // Decoding fills maps and sets in their encoded order, which the office's code or a `where` could
+  // notice. Any other record comes back just as it was.
   if holds_map_or_set<T> {
-    read_back<T>(encoding).candidates() == configuration.candidates()
-  } else {
-    true
+    decoded = T.from_form(encoding) else return :unreadable
+    if not gives_same(decoded) { return :not_repeatable }
   }
-}
 
-// Returns what an observer decodes from a configuration's own bytes. Its maps and sets are filled
-// in their encoded order, which a `where` that looks at that order may not allow.
-fn read_back<T: Canonical>(encoding: [u8]) -> T fails DrawRefusal {
-  T.from_form(encoding) else fail :unreadable
-}
-
-fn panic_as_unreadable() -> never {
-  panic("these bytes wouldn't decode: a type's rule can't depend on a map's or a set's order")
+  :same
 }
 
 // Returns the first 16 bytes of an encoding's SHA-256 digest, as a big-endian number.
@@ -148,7 +167,7 @@ pub fn encode<T: Canonical>(configuration: T) -> List<u8> {
   prove T.is_lawful()  // An importer's generic claims need this step.
   encoding = configuration.to_form()
   if holds_map_or_set<T> {
-    _ = read_back<T>(encoding) catch _ { panic_as_unreadable() }
+    if T.from_form(encoding) is none { panic_with(:unreadable) }
   }
 
   encoding

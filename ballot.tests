@@ -270,13 +270,13 @@ fn first_ward(wards: List<Text>) -> FirstWard {
 test "equal records can't draw different lists from a map" {
   expect first_list(["x", "y"]) == first_list(["y", "x"])
   expect draw(first_list(["x", "y"])).order.sorted() == ["x1", "x2"]
-  expect not is_repeatable(first_list(["y", "x"]), encode(first_list(["y", "x"])))
+  expect try_draw(first_list(["y", "x"])) fails :candidates_not_repeatable
 }
 
 test "nor can they choose a list by the order of a set, however deep it lies" {
   expect first_ward(["north", "south"]) == first_ward(["south", "north"])
   expect draw(first_ward(["north", "south"])).order == ["A"]
-  expect not is_repeatable(first_ward(["south", "north"]), encode(first_ward(["south", "north"])))
+  expect try_draw(first_ward(["south", "north"])) fails :candidates_not_repeatable
 }
 
 data ByOffice { office: Text, lists: Map<Text, List<Text>> }

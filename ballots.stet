@@ -134,9 +134,11 @@ fn checked_plan<T: Rotated>(configuration: T, encoding: [u8]) -> RotationPlan?
   }
 
   plan = try configuration.plan()
-  if not contents.has_whole(encoding, encode(plan)) { fail PlanRefusal.plan_not_whole }
-  if holds_map_or_set<T> {
-    if read_back<T>(encoding).plan() != plan { fail PlanRefusal.plan_not_repeatable }
+  match seen_by_observer<T>(encode(plan), encoding, other => other.plan() == plan) {
+    :same => {}
+    :not_whole => fail PlanRefusal.plan_not_whole
+    :not_repeatable => fail PlanRefusal.plan_not_repeatable
+    :unreadable => fail DrawRefusal.unreadable
   }
 
   if plan.precincts.is_empty() { fail PlanRefusal.no_precincts }
