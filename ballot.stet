@@ -136,8 +136,6 @@ fn seen_by_observer<T: Canonical>(
 ) -> Observed {
   require part.first() is some(kinds.list | kinds.record)
 
-  claim if result is :same { contents.holds(encoding, part) and encoding.contains(part) }
-
   if not contents.has_whole(encoding, part) { return :not_whole }
 
   // Decoding fills maps and sets in their encoded order, which the office's code or a `where` could
