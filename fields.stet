@@ -33,7 +33,7 @@ pub spec fn field_in(bytes: [u8], name: [u8]) -> [u8]? {
   if unpacked(kinds.record, bytes) is some(entries) { value_in(entries, name) } else { none }
 }
 
-pub spec fn holds_all(bytes: [u8], fields: [Field]) -> Bool {
+pub spec fn stores_fields(bytes: [u8], fields: [Field]) -> Bool {
   every field in fields { field_in(bytes, field.name) == field.value }
 }
 
@@ -81,7 +81,7 @@ pub fn find(bytes: [u8], name: Str) -> [u8]? {
 // Each field that was written is found by its name.
 pub proof fn finds_each(fields: [Field]) {
   claim if have_distinct_names(fields) and record_bytes(fields).size < 1 << 64 {
-    holds_all(record_bytes(fields), fields)
+    stores_fields(record_bytes(fields), fields)
   }
 
   if not have_distinct_names(fields) or record_bytes(fields).size >= 1 << 64 { return }

@@ -70,15 +70,15 @@ pub fn without_repeats(names: [Text]) -> List<Text> {
   for done, name in names {
     invariant firsts.is_empty() == (done == 0)
 
-    _ = firsts.get_or_insert(key_of(name), name)
+    _ = firsts.get_or_insert(fold_name(name), name)
   }
 
   firsts.values()
 }
 
-// Two names are alike if they have the same key.
-fn key_of(name: Str) -> Text {
-  claim result == plain(name)
+// Two names are alike if they fold to the same text.
+fn fold_name(name: Str) -> Text {
+  claim result == folded_name(name)
 
   unicode.fold_simple(name.trim_chars(" "))
 }
@@ -100,33 +100,35 @@ fn find_each(names: [Text], precincts: [Precinct]) -> List<Int?> {
     }
   }
 
-  var by_name = Map<Text, Int>(), by_key = Map<Text, Int?>()
+  var by_name = Map<Text, Int>(), by_folded = Map<Text, Int?>()
   for at, precinct in precincts {
     invariant every i in 0..at {
-      by_name.has(precincts[i].name) and by_key.has(plain(precincts[i].name))
+      by_name.has(precincts[i].name) and by_folded.has(folded_name(precincts[i].name))
     }
 
     invariant every name, i in by_name { 0 <= i < at and precincts[i].name == name }
-    invariant every key, found in by_key {
+    invariant every folded, found in by_folded {
       if found is some(only) {
-        0 <= only < at and every i in 0..at { (plain(precincts[i].name) == key) == (i == only) }
+        0 <= only < at
+          and every i in 0..at { (folded_name(precincts[i].name) == folded) == (i == only) }
       }
     }
 
-    invariant every key: Text {
-      precincts[..at].count(each => plain(each.name) == key) >= match by_key.get(key) {
-        none => 0
-        some(some(_)) => 1
-        some(none) => 2
-      }
+    invariant every folded: Text {
+      precincts[..at].count(each => folded_name(each.name) == folded)
+        >= match by_folded.get(folded) {
+          none => 0
+          some(some(_)) => 1
+          some(none) => 2
+        }
     }
 
-    key = key_of(precinct.name)
+    folded = fold_name(precinct.name)
     by_name[precinct.name] = at
-    by_key[key] = if by_key.has(key) { none } else { at }
+    by_folded[folded] = if by_folded.has(folded) { none } else { at }
   }
 
-  names.map(name => by_name.get(name) else try by_key.get(key_of(name)))
+  names.map(name => by_name.get(name) else try by_folded.get(fold_name(name)))
 }
 
 // Whether a name is this precinct's own, or is like this precinct's and no other's.
@@ -136,6 +138,7 @@ pub spec fn stands_for(name: Text, precinct: Text, precincts: [Precinct]) -> Boo
       and every other in precincts { other.name == precinct or not are_alike(name, other.name) })
 }
 
-pub spec fn are_alike(a: Text, b: Text) -> Bool { plain(a) == plain(b) }
+pub spec fn are_alike(a: Text, b: Text) -> Bool { folded_name(a) == folded_name(b) }
 
-spec fn plain(name: Str) -> [u8] { unicode.folded(name.trim_chars(" ")) }
+// What `fold_name` has to return. It's written apart, so that one slip can't change both.
+spec fn folded_name(name: Str) -> [u8] { unicode.folded(name.trim_chars(" ")) }

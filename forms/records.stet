@@ -124,7 +124,9 @@ fn write_field<F: Canonical>(edit writer: fields.Writer, name: Str, index: Int, 
 
 fn read_field<F: Canonical>(bytes: [u8], name: Str, index: Int) -> F? {
   claim every value: F {
-    if holds(bytes, field_of(name, index, value)) { result is some(found) and found == value }
+    if stores_field(bytes, field_of(name, index, value)) {
+      result is some(found) and found == value
+    }
   }
 
   F.from_form(try fields.find(bytes, label(name, index)))
@@ -138,7 +140,7 @@ spec fn field_of<F: Canonical>(name: [u8], index: Int, value: F) -> fields.Field
   fields.Field { name: label_of(name, index), value: value.form() }
 }
 
-spec fn holds(bytes: [u8], field: fields.Field) -> Bool {
+spec fn stores_field(bytes: [u8], field: fields.Field) -> Bool {
   opaque
 
   fields.field_in(bytes, field.name) == field.value
@@ -157,7 +159,7 @@ spec fn fields_of<R: record of Canonical>(record: R) -> [fields.Field] {
 spec fn has_fields_in<R: record of Canonical>(record: R, bytes: [u8]) -> Bool {
   var has_all = true
   for part in R {
-    has_all = has_all and holds(bytes, field_of(part.name, part.index, record[part]))
+    has_all = has_all and stores_field(bytes, field_of(part.name, part.index, record[part]))
   }
 
   has_all
