@@ -6,7 +6,7 @@ import ./frames
 import ./kinds
 import ./reading/ascending { key_of, value_of }
 import ./reading/outline { children_of, items_of }
-import ./reading/spelling { scalar_spelling }
+import ./spelling { scalar_spelling }
 
 // Whether `wanted` is this whole value, or one at any depth inside it, as `describe` divides it up.
 pub spec fn holds(value: [u8], wanted: [u8]) -> Bool {

@@ -16,5 +16,5 @@ import ./ballot {
 }
 import ./matching
 import ./reading/printed
-import ./reading/spelling
 import ./rotation
+import ./spelling

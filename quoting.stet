@@ -2,7 +2,7 @@
 // Every finding and refusal prints a precinct's or a candidate's name by this rule.
 
 import unicode
-import ./reading/spelling
+import ./spelling
 
 // A published name may be a stranger's. So one is quoted, as `describe` would show it, if it could
 // otherwise hide a character or how an accent is composed, start a line or control a terminal.

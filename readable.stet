@@ -7,7 +7,7 @@ import ./frames { unpacked }
 import ./kinds
 import ./reading/lines { Value, lines_of, lines_of_each, placed }
 import ./reading/outline { Child, items_of }
-import ./reading/spelling { name_text, scalar_text }
+import ./spelling { name_text, scalar_text }
 
 // The bytes at this path aren't in the canonical form. The path of the whole encoding is empty.
 pub data Malformed { path: Text }

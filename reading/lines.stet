@@ -3,7 +3,7 @@
 // A path here is a run of whole steps, so it has a first dot that the printed one leaves out.
 
 import ./outline { Child, children_of, have_same_items, is_readable, is_step, summary_of }
-import ./words { is_boundary, is_whole }
+import ./words { is_whole }
 
 pub spec data Value { path: List<u8>, bytes: List<u8> }
 

@@ -6,7 +6,7 @@
 import ./ascending { are_entries, is_ascending, key_of, value_of }
 import ../frames { unpacked }
 import ../kinds
-import ./spelling { name_spelling, scalar_spelling }
+import ../spelling { name_spelling, scalar_spelling }
 import ./words { is_whole }
 
 pub spec data Child { step: List<u8>, bytes: List<u8> }

@@ -1,8 +1,8 @@
 // # How names and single values are spelled in the readable form
 // No two names have the same spelling, and nor do any two values.
 
-import ../kinds
-import ./words { after, is_whole }
+import ./kinds
+import ./reading/words { after, is_whole }
 
 // The spelling of a Bool, an integer or a text, or none if these bytes aren't one's encoding.
 pub spec fn scalar_spelling(bytes: [u8]) -> [u8]? {
