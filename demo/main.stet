@@ -3,14 +3,17 @@
 import ballot { Configuration }
 import time
 
-type Rotation = fixed | by_precinct(step: Int)
+// This is a rule of the office's own design, and not the package's `RotationPlan`. It's encoded
+// like any other field, so it changes the seed, but the package rotates nothing by it. The office
+// does that by hand. README.md shows how to have the package make each precinct's ballot.
+type RotationByHand = fixed | by_precinct(step: Int)
 
 data Contest {
   title: Text,
   district: Text,
   draw_date: time.Date,
   candidates: List<Text>,
-  rotation: Rotation,
+  rotation: RotationByHand,
   // The numbers of a public lottery that was held after the other fields were published.
   lottery: List<Int>,
 }

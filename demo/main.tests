@@ -8,6 +8,10 @@ test "the demo's draw is the one that an observer gets without this package" {
   expect published.order == ["Dana Weiss", "Ben Ito", "Ada Okafor", "José Núñez"]
 }
 
+test "the office's own rule isn't a plan, so the package makes no ballots from it" {
+  expect ballot.draw_ballots(mayor()) fails :no_plan
+}
+
 test "one observer agrees, and the other finds the mistyped name" {
   var stdout = FakeStdout.new()
   code = with Console = edit stdout { main() }
