@@ -15,6 +15,7 @@ List<T: Canonical> is Canonical {
   fn from_form(bytes: [u8]) -> List<T>? {
     claim is_read<List<T>>(result, bytes)
 
+    // Our samples can do without this step, but an importer's own types may need it.
     prove every list: List<T> {
       if bytes == frames.packed(kinds.list, forms_of(list)) {
         frames.unpacked(kinds.list, bytes) == forms_of(list)
@@ -48,6 +49,7 @@ fn read_each<T: Canonical>(forms: [[u8]]) -> List<T>? {
   prove T.is_lawful()
   var found = List<T>()
   for done, form in forms {
+    // Our samples can do without this invariant, but an importer's own types may need it.
     invariant every items: List<T> {
       if forms == forms_of(items) { found == items[..done] }
     }

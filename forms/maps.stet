@@ -23,6 +23,7 @@ Map<K: Canonical + Key + Copy, V: Canonical + Copy> is Canonical {
   fn from_form(bytes: [u8]) -> Map<K, V>? {
     claim is_read(result, bytes)
 
+    // Our samples can do without this step, but an importer's own types may need it.
     prove every map: Map<K, V> {
       if bytes == map.form() {
         frames.unpacked(kinds.map, bytes) is some(entries)

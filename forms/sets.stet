@@ -22,6 +22,7 @@ Set<K: Canonical + Key + Copy> is Canonical {
   fn from_form(bytes: [u8]) -> Set<K>? {
     claim is_read(result, bytes)
 
+    // Our samples can do without this step, but an importer's own types may need it.
     prove every set: Set<K> {
       if bytes == set.form() {
         frames.unpacked(kinds.set, bytes) is some(forms)

@@ -189,7 +189,7 @@ proof fn has_counterpart(ours: Value, child: Child, theirs: Value) {
 
   // The same goes the other way round.
   prove every line in lines_of(other_inner) { lines_of(inner).has(line) } by {
-    is_in_child(ours, child, line)
+    is_in_child(ours, child, line)  // This is the step above, with the sides swapped.
   }
 }
 
@@ -306,7 +306,7 @@ pub proof fn has_a_line(value: Value) {
 
   if summary_of(value.bytes) is none {
     child = children_of(value.bytes)[0]
-    has_child(value, child)
+    has_child(value, child)  // The first child is canonical, and smaller.
     has_a_line(placed(value.path, child))
   }
 }

@@ -132,7 +132,7 @@ pub proof fn has_proper_child(bytes: [u8], child: Child) {
     has_proper_field(items[1], child)
   } else if bytes[0] == kinds.map {
     at = source_of(items, child)
-    ascending.is_key_and_value(items[at])
+    ascending.is_key_and_value(items[at])  // Each side is smaller than its entry.
     entry_has_steps(at, items[at])
   }
 }
@@ -275,6 +275,7 @@ pub proof fn determines_value(a: [u8], b: [u8]) {
     starts_with_items_of(theirs, ours)
   }
 
+  // Whatever their kind, they have the same items, and those determine the bytes.
   prove ours == theirs
   frames.repacks(a[0], a)
   frames.repacks(b[0], b)
@@ -331,7 +332,9 @@ proof fn fields_determine_record(a: [u8], b: [u8]) {
   prove every entry in items_of(a) { items_of(b).has(entry) } by { has_field(b, entry) }
 
   // The same goes the other way round.
-  prove every entry in items_of(b) { items_of(a).has(entry) } by { has_field(a, entry) }
+  prove every entry in items_of(b) { items_of(a).has(entry) } by {
+    has_field(a, entry)  // This is the step above, with the sides swapped.
+  }
 
   ascending.has_one_order(items_of(a), items_of(b))
   frames.repacks(kinds.record, a)
