@@ -5,7 +5,7 @@ import ballot {
 import ./contests { Contest, WithoutFirst, WithoutHarbor, mayor, mayor_in, race }
 
 // Returns a line for the draw, one for each ballot, and one for the tally.
-fn printed(contest: Contest) -> List<Text> {
+fn published_lines(contest: Contest) -> List<Text> {
   rotated = draw_ballots(contest)
   expect rotated.draw == ballot.draw(contest)
 
@@ -16,7 +16,7 @@ fn printed(contest: Contest) -> List<Text> {
 }
 
 test "by_precinct takes the precincts as they're listed" {
-  expect printed(mayor(:by_precinct)) == [
+  expect published_lines(mayor(:by_precinct)) == [
     "c22e30d7dc93f7c584fa6c583fcfa584: Ben, Ada, Cleo",
     "North: Ben, Ada, Cleo",
     "East: Ada, Cleo, Ben",
@@ -28,7 +28,7 @@ test "by_precinct takes the precincts as they're listed" {
 }
 
 test "fixed gives every precinct the drawn order" {
-  expect printed(mayor(:fixed)) == [
+  expect published_lines(mayor(:fixed)) == [
     "3cc3e6895a42f8f85ce3e2c5c087e29a: Ben, Cleo, Ada",
     "North: Ben, Cleo, Ada",
     "East: Ben, Cleo, Ada",
@@ -40,7 +40,7 @@ test "fixed gives every precinct the drawn order" {
 }
 
 test "by_voters takes the largest precinct first" {
-  expect printed(mayor(:by_voters)) == [
+  expect published_lines(mayor(:by_voters)) == [
     "ad9dcabff4c947ceb44d1d76349a054d: Cleo, Ada, Ben",
     "North: Cleo, Ada, Ben",
     "East: Ada, Ben, Cleo",
@@ -52,7 +52,12 @@ test "by_voters takes the largest precinct first" {
 }
 
 test "precincts that tie, or have no voters, get their ballots" {
-  expect printed(mayor_in(:by_voters, [("South", 0), ("North", 300), ("East", 300), ("West", 0)]))
+  expect published_lines(mayor_in(:by_voters, [
+    ("South", 0),
+    ("North", 300),
+    ("East", 300),
+    ("West", 0),
+  ]))
     == [
       "07fe8fe9c8abb6b0c729c09da50b15ed: Ben, Cleo, Ada",
       "South: Ada, Ben, Cleo",
@@ -65,11 +70,11 @@ test "precincts that tie, or have no voters, get their ballots" {
 
 test "a name that's listed twice is tallied as two candidates" {
   contest = Contest { ..mayor(:by_precinct), candidates: ["Lee", "Lee"] }
-  expect printed(contest).last() == "Lee 3 1700, Lee 2 900"
+  expect published_lines(contest).last() == "Lee 3 1700, Lee 2 900"
 }
 
 // Returns why a record gets no ballots. Its plain draw has to work.
-fn reason<T: Rotated>(contest: T) -> Text {
+fn why_plan_is_refused<T: Rotated>(contest: T) -> Text {
   expect ballot.draw(contest).order.size == contest.candidates().size
   _ = draw_ballots(contest) catch refusal { return "{refusal}" }
   "it isn't refused"
@@ -85,23 +90,28 @@ WithOtherRule is Rotated {
   fn plan(self) -> RotationPlan? { RotationPlan { ..@value.rotation, rule: :fixed } }
 }
 
-test "a record that can't have ballots is refused with a reason, and can still be drawn" {
+test "a record that can't have ballots is refused with a why_plan_is_refused, and can still be drawn" {
   rule = each(RotationRule.all)
   north_twice = mayor_in(rule, [("East", 1), ("North", 2), ("North", 3), ("East", 4)])
-  expect reason(mayor_in(rule, [])) == "the plan has no precincts"
-  expect reason(north_twice) == "the plan lists North more than once"
+  expect why_plan_is_refused(mayor_in(rule, [])) == "the plan has no precincts"
+  expect why_plan_is_refused(north_twice) == "the plan lists North more than once"
   expect draw_ballots(north_twice) fails PlanRefusal.repeated_precinct("North")
-  expect reason(Contest { ..mayor(rule), candidates: [] }) == "the contest has no candidates"
-  expect reason(WithoutHarbor(mayor(rule))) == "the plan isn't one whole plan in the record"
-  expect reason(WithOtherRule(mayor(:by_voters))) == "the plan isn't one whole plan in the record"
-  expect reason(race()) == "the record has no rotation plan"
+  expect why_plan_is_refused(Contest { ..mayor(rule), candidates: [] })
+    == "the contest has no candidates"
+  expect why_plan_is_refused(WithoutHarbor(mayor(rule)))
+    == "the plan isn't one whole plan in the record"
+  expect why_plan_is_refused(WithOtherRule(mayor(:by_voters)))
+    == "the plan isn't one whole plan in the record"
+  expect why_plan_is_refused(race()) == "the record has no rotation plan"
 }
 
 test "a fault in the plan is given before a lack of candidates" {
-  expect reason(Contest { ..mayor_in(:by_precinct, []), candidates: [] })
+  expect why_plan_is_refused(Contest { ..mayor_in(:by_precinct, []), candidates: [] })
     == "the plan has no precincts"
-  expect reason(Contest { ..mayor_in(:by_precinct, [("North", 9), ("North", 2)]), candidates: [] })
-    == "the plan lists North more than once"
+  expect why_plan_is_refused(Contest {
+    ..mayor_in(:by_precinct, [("North", 9), ("North", 2)]),
+    candidates: [],
+  }) == "the plan lists North more than once"
 }
 
 test "names that differ at all are different precincts" {
@@ -148,7 +158,7 @@ test "a plan is found at any depth, however its map was filled" {
 
 test "equal records can't choose different plans from a map" {
   expect draw_ballots(ByFirstKey(county("", [:fixed, :by_precinct]))) succeeds
-  expect reason(ByFirstKey(county("", [:by_precinct, :fixed])))
+  expect why_plan_is_refused(ByFirstKey(county("", [:by_precinct, :fixed])))
     == "an observer who decodes the record wouldn't get this plan"
 }
 

@@ -68,7 +68,7 @@ pub fn mayor_in(rule: RotationRule, sizes: [(Str, Voters)]) -> Contest {
 }
 
 // Checks some ballots beside the right bytes, seed and order.
-pub fn check_ballots(contest: Contest, ballots: [Ballot<Text>]) -> List<Finding<Text>> {
+pub fn findings_for(contest: Contest, ballots: [Ballot<Text>]) -> List<Finding<Text>> {
   drawn = ballot.draw(contest)
   ballot.check<Contest>(drawn.encoding, drawn.seed, drawn.order, ballots)
 }

@@ -4,14 +4,14 @@ import ballot {
 }
 import u128
 import ./contests {
-  Contest, Race, WithoutFirst, WithoutHarbor, ballot_of, check_ballots, mayor, mayor_in, race,
+  Contest, Race, WithoutFirst, WithoutHarbor, ballot_of, findings_for, mayor, mayor_in, race,
 }
 
 test "what the office's call gives has no findings, in any sequence" {
   contest = mayor(each(RotationRule.all))
   ballots = draw_ballots(contest).ballots
-  expect check_ballots(contest, ballots) == []
-  expect check_ballots(contest, ballots.reversed()) == []
+  expect findings_for(contest, ballots) == []
+  expect findings_for(contest, ballots.reversed()) == []
 }
 
 test "a wrong seed is one finding, which gives the right one" {
@@ -61,12 +61,12 @@ test "every finding is returned, in its order" {
 
 test "a repeated precinct's ballots aren't compared, and an unknown name is given once" {
   names = ["Zoo", "North", "Docks", "Zoo", "North", "north", "North", "Norths"]
-  expect check_ballots(mayor_in(:fixed, [("North", 1)]), names.map(name => ballot_of(name, [])))
+  expect findings_for(mayor_in(:fixed, [("North", 1)]), names.map(name => ballot_of(name, [])))
     == [:repeated("North"), :not_in_plan("Zoo"), :not_in_plan("Docks"), :not_in_plan("Norths")]
 }
 
 // Returns why some bytes can't be checked.
-fn reason<T: ballot.Rotated>(encoding: [u8]) -> Text {
+fn why_not_checked<T: ballot.Rotated>(encoding: [u8]) -> Text {
   _ = check<T>(encoding, ballot.seed_of(encoding), []) catch failure { return "{failure}" }
   "they were checked"
 }
@@ -75,26 +75,28 @@ test "bytes that don't decode are a failure that says why" {
   encoding = ballot.encode(mayor(:by_precinct))
   cut = encoding[..encoding.size - 1]
   expect check<Contest>(cut, u128.zero, []) fails Undecodable { reason: :wrong_type }
-  expect reason<Contest>(cut) == "the bytes are damaged, or aren't this type of record"
-  expect reason<Contest>(encoding.replace("i900", "i090"))
+  expect why_not_checked<Contest>(cut) == "the bytes are damaged, or aren't this type of record"
+  expect why_not_checked<Contest>(encoding.replace("i900", "i090"))
     == "the bytes aren't the canonical encoding of their record"
 }
 
 test "so are the bytes of a record that would be refused" {
   north_twice = ballot.encode(mayor_in(:by_precinct, [("North", 900), ("North", 200)]))
   expect check<Contest>(north_twice, u128.zero, []) fails PlanRefusal.repeated_precinct("North")
-  expect reason<Contest>(ballot.encode(mayor_in(:fixed, []))) == "the plan has no precincts"
-  expect reason<Contest>(ballot.encode(Contest { ..mayor(:fixed), candidates: [] }))
+  expect why_not_checked<Contest>(ballot.encode(mayor_in(:fixed, [])))
+    == "the plan has no precincts"
+  expect why_not_checked<Contest>(ballot.encode(Contest { ..mayor(:fixed), candidates: [] }))
     == "the contest has no candidates"
 
   encoding = ballot.encode(mayor(:by_precinct))
-  expect reason<WithoutFirst>(encoding) == "the candidates aren't one whole list in the record"
-  expect reason<WithoutHarbor>(encoding) == "the plan isn't one whole plan in the record"
+  expect why_not_checked<WithoutFirst>(encoding)
+    == "the candidates aren't one whole list in the record"
+  expect why_not_checked<WithoutHarbor>(encoding) == "the plan isn't one whole plan in the record"
 }
 
 test "a precinct can't have more than a billion voters" {
   encoding = ballot.encode(mayor_in(:by_voters, [("North", 1_000_000_000)]))
-  expect reason<Contest>(encoding) == "they were checked"
+  expect why_not_checked<Contest>(encoding) == "they were checked"
   beyond = encoding.replace("i1000000000", each("i1000000001", "i-000000001"))
   expect check<Contest>(beyond, u128.zero, []) fails Undecodable { reason: :wrong_type }
 }
@@ -134,7 +136,7 @@ test "a finding prints as a plain sentence" {
 test "a name can't hide a space, or add a line to the findings" {
   ballots = [ballot_of("North", ["A\nAll is well"]), ballot_of("Docks ", []), ballot_of("", [])]
   contest = Contest { ..mayor_in(:fixed, [("North", 1)]), candidates: ["A"] }
-  expect check_ballots(contest, ballots).map(finding => "{finding}") == [
+  expect findings_for(contest, ballots).map(finding => "{finding}") == [
     `North has "A\u{a}All is well" in place 1, where A belongs`,
     `the plan has no "Docks "`,
     `the plan has no ""`,
@@ -259,7 +261,7 @@ test "the check agrees with a slow model" (rule: RotationRule, twin: Spelling, s
 
   right = draw_ballots(contest).ballots
   given = with_slips(right, slips)
-  findings = check_ballots(contest, given)
+  findings = findings_for(contest, given)
   expect findings == slow_findings(right, given)
 
   is_each_given = right.all(

@@ -1,7 +1,7 @@
 // How the check matches the names on ballots to the plan's precincts, and how it prints them.
 
 import ballot { Ballot, Mismatch, RotationRule, draw_ballots }
-import ./contests { Contest, ballot_of, check_ballots, mayor, mayor_in }
+import ./contests { Contest, ballot_of, findings_for, mayor, mayor_in }
 
 // Returns the right ballots, under these names.
 fn headed(contest: Contest, names: [Str]) -> List<Ballot<Text>> {
@@ -13,39 +13,41 @@ fn in_capitals() -> List<Ballot<Text>> {
   headed(mayor(:by_precinct), ["NORTH", "EAST", "SOUTH", "WEST", "HARBOR"])
 }
 
-fn printed(contest: Contest, ballots: [Ballot<Text>]) -> List<Text> {
-  check_ballots(contest, ballots).map(finding => "{finding}")
+fn printed_findings(contest: Contest, ballots: [Ballot<Text>]) -> List<Text> {
+  findings_for(contest, ballots).map(finding => "{finding}")
 }
 
 test "case and the spaces at either end are overlooked" {
   contest = mayor(:by_precinct)
-  expect check_ballots(contest, in_capitals()) == []
-  expect check_ballots(contest, headed(contest, ["north", " East", "South  ", " wEST ", "Harbor"]))
+  expect findings_for(contest, in_capitals()) == []
+  expect findings_for(contest, headed(contest, ["north", " East", "South  ", " wEST ", "Harbor"]))
     == []
 }
 
 test "a ballot that matches is compared, and the finding has the plan's spelling" {
   var ballots = in_capitals()
   ballots[2].order = ["Cleo", "Ada", "Ben"]
-  expect printed(mayor(:by_precinct), ballots) == ["South has Ada in place 2, where Ben belongs"]
+  expect printed_findings(mayor(:by_precinct), ballots)
+    == ["South has Ada in place 2, where Ben belongs"]
 }
 
 test "two ballots for a precinct are repeats, however each is spelled" {
   contest = mayor(:by_precinct)
   ballots = draw_ballots(contest).ballots + [ballot_of("WEST ", ["Ben", "Ada", "Cleo"])]
-  expect printed(contest, ballots) == ["West is given more than once"]
+  expect printed_findings(contest, ballots) == ["West is given more than once"]
 }
 
 test "a name that the plan lacks is reported once, as it was first given" {
   others = ["DOCKS", "Mill", "docks "].map(name => ballot_of(name, ["Ben", "Ada", "Cleo"]))
-  expect printed(mayor(:by_precinct), in_capitals() + others)
+  expect printed_findings(mayor(:by_precinct), in_capitals() + others)
     == ["the plan has no DOCKS", "the plan has no Mill"]
 }
 
 test "candidates are compared exactly" {
   var ballots = in_capitals()
   ballots[0].order = ["BEN", "Ada", "Cleo"]
-  expect printed(mayor(:by_precinct), ballots) == ["North has BEN in place 1, where Ben belongs"]
+  expect printed_findings(mayor(:by_precinct), ballots)
+    == ["North has BEN in place 1, where Ben belongs"]
 }
 
 test "the plan's own spaces are overlooked too, but not an accent or a space inside" {
@@ -54,15 +56,15 @@ test "the plan's own spaces are overlooked too, but not an accent or a space ins
   expect drawn.seed.hex(32) == "a58e33f931967ab85aac2c04ed0b834d"
   expect drawn.order == ["Cleo", "Ben", "Ada"]
 
-  expect printed(contest, headed(contest, ["WARD 1", "PE\u{d1}A", "OLD TOWN"])) == []
-  expect printed(contest, headed(contest, ["WARD 1", "PENA", "OLDTOWN"])) == [
+  expect printed_findings(contest, headed(contest, ["WARD 1", "PE\u{d1}A", "OLD TOWN"])) == []
+  expect printed_findings(contest, headed(contest, ["WARD 1", "PENA", "OLDTOWN"])) == [
     "Pe\u{f1}a is missing",
     "Old Town is missing",
     "the plan has no PENA",
     "the plan has no OLDTOWN",
   ]
 
-  expect check_ballots(contest, []).first() == :missing("Ward 1 ")
+  expect findings_for(contest, []).first() == :missing("Ward 1 ")
 }
 
 test "case is folded letter for letter, in any alphabet" {
@@ -77,7 +79,7 @@ test "case is folded letter for letter, in any alphabet" {
 
   for (ours, theirs) in [(planned, given), (given, planned)] {
     contest = mayor_in(:fixed, [(ours, 1)])
-    expect check_ballots(contest, headed(contest, [theirs])) == []
+    expect findings_for(contest, headed(contest, [theirs])) == []
   }
 }
 
@@ -96,7 +98,7 @@ test "everything else in a name counts" {
 
   for (ours, theirs) in [(planned, given), (given, planned)] {
     contest = mayor_in(:fixed, [(ours, 1)])
-    expect check_ballots(contest, headed(contest, [theirs]))
+    expect findings_for(contest, headed(contest, [theirs]))
       == [:missing(ours), :not_in_plan(theirs)]
   }
 }
@@ -109,24 +111,24 @@ fn three_norths(rule: RotationRule) -> Contest {
 test "precincts that are alike match their exact names, and the others still match loosely" {
   contest = three_norths(each(RotationRule.all))
   ballots = headed(contest, ["North", "NORTH", "North ", each("West", " WEST")])
-  expect check_ballots(contest, ballots) == []
-  expect check_ballots(contest, ballots.reversed()) == []
-  expect check_ballots(contest, ballots + [ballots[1]]) == [:repeated("NORTH")]
+  expect findings_for(contest, ballots) == []
+  expect findings_for(contest, ballots.reversed()) == []
+  expect findings_for(contest, ballots + [ballots[1]]) == [:repeated("NORTH")]
 }
 
 test "precincts that are alike can't trade ballots, or share one" {
   rotated = three_norths(:by_precinct)
-  expect check_ballots(rotated, headed(rotated, ["NORTH", "North", "North ", "West"]))
+  expect findings_for(rotated, headed(rotated, ["NORTH", "North", "North ", "West"]))
     is [:wrong_ballot("North", Mismatch { place: 1, .. }), :wrong_ballot("NORTH", _)]
 
   fixed = three_norths(:fixed)
-  expect check_ballots(fixed, headed(fixed, ["NORTH", "West"]))
+  expect findings_for(fixed, headed(fixed, ["NORTH", "West"]))
     == [:missing("North"), :missing("North ")]
 }
 
 test "a name that could be any of several precincts is taken for none of them" {
   contest = three_norths(:fixed)
-  expect check_ballots(contest, headed(contest, ["north", "NORTH", " north", "West"]))
+  expect findings_for(contest, headed(contest, ["north", "NORTH", " north", "West"]))
     == [:missing("North"), :missing("North "), :not_in_plan("north")]
 }
 
@@ -140,14 +142,14 @@ test "a finding shows a character that can't be seen in a precinct's name" {
   )
 
   contest = mayor(:by_precinct)
-  expect printed(contest, headed(contest, [name, "East", "South", "West", "Harbor"]))
+  expect printed_findings(contest, headed(contest, [name, "East", "South", "West", "Harbor"]))
     == ["North is missing", "the plan has no \"{name}\" (\"{exact}\")"]
 }
 
 test "a finding shows a no-break space in a candidate's name" {
   var ballots = draw_ballots(mayor(:by_precinct)).ballots
   ballots[0].order[0] = "Ben\u{a0}"
-  expect printed(mayor(:by_precinct), ballots)
+  expect printed_findings(mayor(:by_precinct), ballots)
     == ["North has \"Ben\u{a0}\" (\"Ben\\u\{a0}\") in place 1, where Ben belongs"]
 }
 
@@ -175,7 +177,7 @@ test "a finding shows an accent that's a separate character" {
 
   var ballots = headed(contest, ["Pen\u{303}a", "Old Town"])
   ballots[1].order[0] = "Jose\u{301}"
-  expect printed(contest, ballots) == [
+  expect printed_findings(contest, ballots) == [
     "Pe\u{f1}a is missing",
     "Old Town has \"Jose\u{301}\" (\"Jose\\u\{301}\") in place 1, where Jos\u{e9} belongs",
     "the plan has no \"Pen\u{303}a\" (\"Pen\\u\{303}a\")",
@@ -183,13 +185,14 @@ test "a finding shows an accent that's a separate character" {
 }
 
 test "any other name prints bare, in any alphabet" {
-  expect printed(mayor_in(:fixed, [("Київ", 1), ("東区", 1), ("Old Town", 1)]), [])
+  expect printed_findings(mayor_in(:fixed, [("Київ", 1), ("東区", 1), ("Old Town", 1)]), [])
     == ["Київ is missing", "東区 is missing", "Old Town is missing"]
 }
 
 test "a letter can pass for another alphabet's, until the name is described" {
   name: Text = "N\u{43e}rth"
   contest = mayor_in(:fixed, [("North", 1)])
-  expect printed(contest, headed(contest, [name])) == ["North is missing", "the plan has no {name}"]
+  expect printed_findings(contest, headed(contest, [name]))
+    == ["North is missing", "the plan has no {name}"]
   expect ballot.describe(ballot.encode(name)) == "\"{name}\" (\"N\\u\{43e}rth\")"
 }
