@@ -1,8 +1,10 @@
+// The ballots and the tally that a plan gives, and the plans that are refused.
+
 import ballot {
   Configuration, PlanRefusal, Precinct, Rotated, RotationPlan, RotationRule, Tally, Voters,
   draw_ballots,
 }
-import ./contests { Contest, WithoutFirst, WithoutHarbor, mayor, mayor_in, race }
+import ./contests { Contest, WithoutFirst, WithoutHarbor, mayor, mayor_in, race, why_no_ballots }
 
 // Returns a line for the draw, one for each ballot, and one for the tally.
 fn published_lines(contest: Contest) -> List<Text> {
@@ -76,8 +78,7 @@ test "a name that's listed twice is tallied as two candidates" {
 // Returns why a record gets no ballots. Its plain draw has to work.
 fn why_plan_is_refused<T: Rotated>(contest: T) -> Text {
   expect ballot.draw(contest).order.size == contest.candidates().size
-  _ = draw_ballots(contest) catch refusal { return "{refusal}" }
-  "it isn't refused"
+  why_no_ballots(contest)
 }
 
 type WithOtherRule = distinct Contest

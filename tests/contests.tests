@@ -76,3 +76,19 @@ pub fn findings_for(contest: Contest, ballots: [Ballot<Text>]) -> List<Finding<T
 pub fn ballot_of(precinct: Str, take order: List<Text>) -> Ballot<Text> {
   Ballot { precinct, order }
 }
+
+pub fn printed_findings(contest: Contest, ballots: [Ballot<Text>]) -> List<Text> {
+  findings_for(contest, ballots).map(finding => "{finding}")
+}
+
+// Returns the right ballots, under these names.
+pub fn headed(contest: Contest, names: [Str]) -> List<Ballot<Text>> {
+  right = ballot.draw_ballots(contest).ballots
+  List.filled_by(names.size, at => ballot_of(names[at], right[at].order))
+}
+
+// Returns why `draw_ballots` refuses a record.
+pub fn why_no_ballots<T: Rotated>(contest: T) -> Text {
+  _ = ballot.draw_ballots(contest) catch refusal { return "{refusal}" }
+  "it isn't refused"
+}

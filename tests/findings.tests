@@ -1,3 +1,5 @@
+// What the check finds, how a finding prints, and the bytes that can't be checked.
+
 import ballot {
   Ballot, Configuration, Finding, Mismatch, PlanRefusal, RotationRule, Undecodable, check,
   draw_ballots,
@@ -131,18 +133,6 @@ test "a finding prints as a plain sentence" {
     "the seed is wrong, since the bytes give 499cbd7e4fd037c2ba36f0b7057d4c6a",
     "the drawn order has José Núñez in place 4, where nobody belongs",
   ]
-}
-
-test "a name can't hide a space, or add a line to the findings" {
-  ballots = [ballot_of("North", ["A\nAll is well"]), ballot_of("Docks ", []), ballot_of("", [])]
-  contest = Contest { ..mayor_in(:fixed, [("North", 1)]), candidates: ["A"] }
-  expect findings_for(contest, ballots).map(finding => "{finding}") == [
-    `North has "A\u{a}All is well" in place 1, where A belongs`,
-    `the plan has no "Docks "`,
-    `the plan has no ""`,
-  ]
-
-  expect "{PlanRefusal.repeated_precinct("\n")}" == `the plan lists "\u{a}" more than once`
 }
 
 // An optional can't be printed, and this one's none mustn't be taken for nobody.

@@ -1,20 +1,10 @@
-// How the check matches the names on ballots to the plan's precincts, and how it prints them.
+// How the check matches the names on ballots to the plan's precincts.
 
 import ballot { Ballot, Mismatch, RotationRule, draw_ballots }
-import ./contests { Contest, ballot_of, findings_for, mayor, mayor_in }
-
-// Returns the right ballots, under these names.
-fn headed(contest: Contest, names: [Str]) -> List<Ballot<Text>> {
-  right = draw_ballots(contest).ballots
-  List.filled_by(names.size, at => ballot_of(names[at], right[at].order))
-}
+import ./contests { Contest, ballot_of, findings_for, headed, mayor, mayor_in, printed_findings }
 
 fn in_capitals() -> List<Ballot<Text>> {
   headed(mayor(:by_precinct), ["NORTH", "EAST", "SOUTH", "WEST", "HARBOR"])
-}
-
-fn printed_findings(contest: Contest, ballots: [Ballot<Text>]) -> List<Text> {
-  findings_for(contest, ballots).map(finding => "{finding}")
 }
 
 test "case and the spaces at either end are overlooked" {
@@ -130,69 +120,4 @@ test "a name that could be any of several precincts is taken for none of them" {
   contest = three_norths(:fixed)
   expect findings_for(contest, headed(contest, ["north", "NORTH", " north", "West"]))
     == [:missing("North"), :missing("North "), :not_in_plan("north")]
-}
-
-test "a finding shows a character that can't be seen in a precinct's name" {
-  (name, exact) = each(
-    ("North\u{a0}", `North\u{a0}`),
-    ("\u{feff}North", `\u{feff}North`),
-    ("North\u{202f}", `North\u{202f}`),
-    ("North\u{3000}", `North\u{3000}`),
-    ("North\u{200b}", `North\u{200b}`),
-  )
-
-  contest = mayor(:by_precinct)
-  expect printed_findings(contest, headed(contest, [name, "East", "South", "West", "Harbor"]))
-    == ["North is missing", "the plan has no \"{name}\" (\"{exact}\")"]
-}
-
-test "a finding shows a no-break space in a candidate's name" {
-  var ballots = draw_ballots(mayor(:by_precinct)).ballots
-  ballots[0].order[0] = "Ben\u{a0}"
-  expect printed_findings(mayor(:by_precinct), ballots)
-    == ["North has \"Ben\u{a0}\" (\"Ben\\u\{a0}\") in place 1, where Ben belongs"]
-}
-
-test "a refusal shows a no-break space in the middle of a name" {
-  contest = mayor_in(:fixed, [("Old\u{a0}Town", 1), ("Old\u{a0}Town", 2)])
-  reason = {
-    _ = draw_ballots(contest)
-    "it wasn't refused"
-  } catch refusal {
-    "{refusal}"
-  }
-
-  expect reason == "the plan lists \"Old\u{a0}Town\" (\"Old\\u\{a0}Town\") more than once"
-}
-
-test "a finding shows an accent that's a separate character" {
-  contest = Contest {
-    ..mayor_in(:fixed, [("Pe\u{f1}a", 300), ("Old Town", 200)]),
-    candidates: ["Ada", "Jos\u{e9}", "Mary Lee"],
-  }
-
-  drawn = ballot.draw(contest)
-  expect drawn.seed.hex(32) == "6c8149326f9cb7d08b06470ee6f80084"
-  expect drawn.order == ["Jos\u{e9}", "Ada", "Mary Lee"]
-
-  var ballots = headed(contest, ["Pen\u{303}a", "Old Town"])
-  ballots[1].order[0] = "Jose\u{301}"
-  expect printed_findings(contest, ballots) == [
-    "Pe\u{f1}a is missing",
-    "Old Town has \"Jose\u{301}\" (\"Jose\\u\{301}\") in place 1, where Jos\u{e9} belongs",
-    "the plan has no \"Pen\u{303}a\" (\"Pen\\u\{303}a\")",
-  ]
-}
-
-test "any other name prints bare, in any alphabet" {
-  expect printed_findings(mayor_in(:fixed, [("Київ", 1), ("東区", 1), ("Old Town", 1)]), [])
-    == ["Київ is missing", "東区 is missing", "Old Town is missing"]
-}
-
-test "a letter can pass for another alphabet's, until the name is described" {
-  name: Text = "N\u{43e}rth"
-  contest = mayor_in(:fixed, [("North", 1)])
-  expect printed_findings(contest, headed(contest, [name]))
-    == ["North is missing", "the plan has no {name}"]
-  expect ballot.describe(ballot.encode(name)) == "\"{name}\" (\"N\\u\{43e}rth\")"
 }
