@@ -92,3 +92,18 @@ pub fn why_no_ballots<T: Rotated>(contest: T) -> Text {
   _ = ballot.draw_ballots(contest) catch refusal { return "{refusal}" }
   "it isn't refused"
 }
+
+// The tests of the encoding and of the draw generate values of these.
+pub data Seats { open: Int, total: Int } where open <= total
+
+pub data Slate { names: List<Text>, rounds: List<List<Seats>> }
+
+pub Slate is Configuration {
+  fn candidates(self) -> [Text] { @names }
+}
+
+pub data Offsets { by_precinct: Map<Text, Set<Int>>, names: List<Text> }
+
+pub Offsets is Configuration {
+  fn candidates(self) -> [Text] { @names }
+}
