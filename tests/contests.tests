@@ -1,4 +1,4 @@
-// Records for the tests of ballots and of the check, which use the package as an office would.
+// The records and helpers that several files of tests share. It has no tests of its own.
 
 import ballot {
   Ballot, Configuration, Finding, Precinct, Rotated, RotationPlan, RotationRule, Voters,
@@ -106,4 +106,15 @@ pub data Offsets { by_precinct: Map<Text, Set<Int>>, names: List<Text> }
 
 pub Offsets is Configuration {
   fn candidates(self) -> [Text] { @names }
+}
+
+// Returns a draw as README.md's example prints it.
+pub fn printed_draw<T: Configuration of Text>(contest: T) -> Text {
+  drawn = ballot.draw(contest)
+  "{drawn.seed.hex(32)}: {drawn.order.join(", ")}"
+}
+
+// Returns a map that's filled in this order, with a list of two names under each key.
+pub fn lists_under(keys: [Str]) -> Map<Text, List<Text>> {
+  Map.of(keys, key => (Text(key), [Text("{key}1"), "{key}2"].list()))
 }
