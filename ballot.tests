@@ -1,6 +1,7 @@
 // The records that a draw or a build refuses. These tests use ballot.stet's private names, and
 // those that only need its public ones are in tests/.
 
+import runtime
 import sim
 import tasks
 import ./tests/contests { WithoutFirst, lists_under, mayor, race, why_no_ballots }
@@ -113,6 +114,25 @@ test "a record that can't be drawn is refused for that, and not for having no pl
   held = AscendingField { wards: Set.of([2, 10]) }
   expect why_no_ballots(Holding { names: ["A"], held })
     == "the record's own rules wouldn't let its bytes be decoded"
+}
+
+fn panic_of_draw<T: Configuration + Copy>(take contest: T) -> Text {
+  tasks.isolated(() => { _ = draw(contest) }) catch _ {
+    stop = runtime.last_stop() else panic("it has just stopped")
+    return stop.message
+  }
+
+  "it didn't panic"
+}
+
+test "a draw's panic gives the rule that the office's code broke" {
+  sim.allow_panics(3)
+  expect panic_of_draw(WithoutFirst(mayor(:fixed)))
+    == "the candidates aren't in the encoding as one whole list: `candidates` has to return all of a list that's in the record"
+  expect panic_of_draw(first_list(["y", "x"]))
+    == "an equal record lists other candidates: `candidates` can't depend on a map's or a set's order"
+  expect panic_of_draw(Holding<AscendingSet> { names: ["A"], held: Set.of([2, 10]) })
+    == "these bytes wouldn't decode: a type's rule can't depend on a map's or a set's order"
 }
 
 test "a skipped field is refused by name" {
