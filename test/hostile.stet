@@ -3,6 +3,7 @@
 
 import ballot { Configuration, Precinct, Rotated, RotationPlan }
 import tasks
+import ./expectations { expect_that }
 
 type Plan = fixed | in_turn(List<Plan>)
 
@@ -20,28 +21,31 @@ const limits = tasks.Limits { cpu: :total(2s), memory: 256 << 20 }
 
 fn main() {
   honest = nested_plan(100)
-  check(not is_stopped(() => { _ = ballot.decode<Plan>(honest) }), "an honest plan decodes")
-  check(not is_stopped(() => { _ = ballot.describe(honest) }), "an honest plan is described")
+  expect_that(not is_stopped(() => { _ = ballot.decode<Plan>(honest) }), "an honest plan decodes")
+  expect_that(not is_stopped(() => { _ = ballot.describe(honest) }), "an honest plan is described")
 
   deep = nested_plan(500_000)
-  check(is_stopped(() => { _ = ballot.decode<Plan>(deep) }), "decoding a deep plan is stopped")
-  check(is_stopped(() => { _ = ballot.describe(deep) }), "describing a deep plan is stopped")
+  expect_that(
+    is_stopped(() => { _ = ballot.decode<Plan>(deep) }),
+    "decoding a deep plan is stopped",
+  )
+  expect_that(is_stopped(() => { _ = ballot.describe(deep) }), "describing a deep plan is stopped")
 
   // This is a megabyte, and each of its lines would repeat the key.
   wide = ballot.encode(Map.of_pairs([("k".repeat(500_000), List.filled(50_000, true))]))
-  check(is_stopped(() => { _ = ballot.differences(honest, wide) }), "a long key is stopped")
+  expect_that(is_stopped(() => { _ = ballot.differences(honest, wide) }), "a long key is stopped")
 
   // These three megabytes stand for 16 gigabytes of ballots, which the check has no need to make.
   precincts = List.filled_by(10_000, at => Precinct { name: "P{at}", voters: 1 })
   rotation = RotationPlan { rule: :by_precinct, precincts }
   vast = ballot.draw(Contest { candidates: List.filled(200_000, 0), rotation })
-  check(
+  expect_that(
     not is_stopped(() => { _ = ballot.check<Contest>(vast.encoding, vast.seed, []) }),
     "a vast plan is checked",
   )
 
   // An observer's steps do make them, to get the tally.
-  check(
+  expect_that(
     is_stopped(() => {
       _ = ballot.draw_ballots(ballot.decode<Contest>(vast.encoding))
     }),
@@ -72,8 +76,4 @@ fn nested_plan(depth: Size) -> List<u8> {
   }
 
   bytes + innermost
-}
-
-fn check(holds: Bool, what: Str) {
-  if not holds { panic("expected that {what}") }
 }

@@ -1,6 +1,7 @@
 // Takes a configuration that's far larger than any real one through each of the package's calls.
 
 import ballot { Configuration }
+import ./expectations { expect_that }
 
 const count = 200_000
 
@@ -26,23 +27,25 @@ fn main() {
   }
 
   drawn = ballot.draw(contest)
-  check(drawn.order != contest.candidates, "the candidates are shuffled")
-  check(drawn.order.sorted_by(each => each.number) == contest.candidates, "each has one place")
-  check(ballot.decode<Contest>(drawn.encoding) == contest, "the bytes decode")
-  check(ballot.describe(drawn.encoding).lines().size == 4 * count + 3, "each value has a line")
+  expect_that(drawn.order != contest.candidates, "the candidates are shuffled")
+  expect_that(
+    drawn.order.sorted_by(each => each.number) == contest.candidates,
+    "each has one place",
+  )
+  expect_that(ballot.decode<Contest>(drawn.encoding) == contest, "the bytes decode")
+  expect_that(
+    ballot.describe(drawn.encoding).lines().size == 4 * count + 3,
+    "each value has a line",
+  )
 
   contest.offsets["Precinct 7"] = 8
   paths = ballot.differences(ballot.encode(contest), drawn.encoding).map(found => found.path)
-  check(paths == [`offsets["Precinct 7"]`], "one change is traced")
+  expect_that(paths == [`offsets["Precinct 7"]`], "one change is traced")
 
   // The list that's drawn has to be found beside one that differs only at its end.
   million = List.filled_by(1_000_000, number => number)
   var crowd = Crowd { lists: Map() }
   crowd.lists.put("Clerk", million + [0])
   crowd.lists.put("Mayor", million)
-  check(ballot.draw(crowd).order.sorted() == million, "a million candidates are drawn")
-}
-
-fn check(holds: Bool, what: Str) {
-  if not holds { panic("expected that {what}") }
+  expect_that(ballot.draw(crowd).order.sorted() == million, "a million candidates are drawn")
 }
