@@ -7,9 +7,10 @@ The encoder here follows README.md's table, and the draw and the ballots are REA
 import hashlib
 import pathlib
 import random
-import re
 import subprocess
 import tempfile
+
+from importer import readme_blocks
 
 OFFICE = """
 import ballot { Configuration }
@@ -169,8 +170,7 @@ def repeat_ballots(published):
 
 def main():
     published = {}
-    readme = pathlib.Path("README.md").read_text(encoding="utf-8")
-    for code in re.findall(r"```python\n(.*?)```", readme, re.S):
+    for code in readme_blocks("python"):
         exec(code, published)
 
     repeat_draws(published)

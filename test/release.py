@@ -4,14 +4,13 @@
 Only a real importer shows which of the package's proofs a release has to make again for its types.
 """
 
-import pathlib
-import re
-import subprocess
-import tempfile
+from importer import new_importer, readme_program, run
 
 IMPORTS = "import elections/ballot { Configuration }\n"
 
-PROGRAM = """
+# Every program has this, and its main calls it. It has nothing to do with the package, but it takes
+# just one claim to make a release start proving, and that once stopped these programs' releases.
+UNRELATED_CLAIM = """
 fn larger(a: Int, b: Int) -> Int {
   claim result >= a, result >= b
 
@@ -157,44 +156,24 @@ OBSERVE = """
 """
 
 
-def readme_program():
-    """Returns the imports and the declarations of README.md's office and observer."""
-    readme = pathlib.Path("README.md").read_text(encoding="utf-8")
-    blocks = re.findall(r"```stet\n(.*?)```", readme, re.S)
-    lines = "".join(b for b in blocks if "fn publish" in b or "fn observe" in b).splitlines(True)
-    imports = "".join(line for line in lines if line.startswith("import "))
-    return imports, "".join(line for line in lines if not line.startswith("import "))
-
-
-def release_prints(declarations, body, imports=IMPORTS):
-    package = pathlib.Path.cwd()
-    with tempfile.TemporaryDirectory(prefix="office-") as name:
-        folder = pathlib.Path(name)
-
-        def run(*command):
-            done = subprocess.run(command, cwd=folder, capture_output=True, text=True)
-            assert done.returncode == 0, f"{command} failed:\n{done.stdout}{done.stderr}"
-            return done.stdout.strip()
-
-        run("stet", "new", ".", "tool", "empty")
-        run("stet", "add", package, "elections/ballot")
-        main = f"fn main() {{\n  _ = larger(1, 2){body}}}\n"
-        (folder / "src/main.stet").write_text(imports + PROGRAM + declarations + main)
-        run("stet", "release")
-        return run(folder / "out/main")
+def release_prints(declarations, body):
+    main = f"fn main() {{\n  _ = larger(1, 2){body}}}\n"
+    with new_importer(declarations + UNRELATED_CLAIM + main) as folder:
+        run(folder, "stet", "release")
+        return run(folder, folder / "out/main")
 
 
 def main():
     for items in ITEMS:
-        assert release_prints(items + RELIANT, EACH_CALL, IMPORTS + "import time\n") == "true"
+        assert release_prints(IMPORTS + "import time\n" + items + RELIANT, EACH_CALL) == "true"
 
-    assert release_prints(NESTED, DRAW) == "823fb4484a032ce545da0bcf0a2bcd0d: Ben, Ada, Cleo"
-    assert release_prints(NESTED, ENCODE) == "305"
-    assert release_prints(UNPROVABLE, EACH_CALL) == "true"
-    assert release_prints(UNPROVABLE + ROTATED, CHECK) == "0\n0"
+    drawn = release_prints(IMPORTS + NESTED, DRAW)
+    assert drawn == "823fb4484a032ce545da0bcf0a2bcd0d: Ben, Ada, Cleo"
+    assert release_prints(IMPORTS + NESTED, ENCODE) == "305"
+    assert release_prints(IMPORTS + UNPROVABLE, EACH_CALL) == "true"
+    assert release_prints(IMPORTS + UNPROVABLE + ROTATED, CHECK) == "0\n0"
 
-    imports, declarations = readme_program()
-    assert release_prints(declarations, OBSERVE, imports).splitlines()[-5:] == [
+    assert release_prints(readme_program("fn publish"), OBSERVE).splitlines()[-5:] == [
         "The bytes aren't those of the announced record.",
         "this isn't a canonical encoding",
         "This can't be checked: the bytes are damaged, or aren't this type of record.",

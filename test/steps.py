@@ -1,10 +1,7 @@
 #!/usr/bin/env python3
 """Tests README.md's steps for an observer, word for word, in a program that adds this package."""
 
-import pathlib
-import re
-import subprocess
-import tempfile
+from importer import new_importer, readme_program, run
 
 HELPERS = """
 import system { FakeStdout }
@@ -16,7 +13,11 @@ fn told(announced: Contest, published: ballot.RotatedDraw<Text>) -> List<Text> {
   told_with_seed(announced, published, published.draw.seed.hex(32))
 }
 
-fn told_with_seed(announced: Contest, published: ballot.RotatedDraw<Text>, seed: Str) -> List<Text> {
+fn told_with_seed(
+  announced: Contest,
+  published: ballot.RotatedDraw<Text>,
+  seed: Str,
+) -> List<Text> {
   drawn = published.draw
   var stdout = FakeStdout.new()
   with Console = edit stdout {
@@ -197,28 +198,10 @@ test "a record with no plan has no tally" (tally: List<ballot.Tally<Text>>) {
 """
 
 
-def readme_program(function):
-    """Returns README.md's sample that declares this function, and its observer, imports first."""
-    readme = pathlib.Path("README.md").read_text(encoding="utf-8")
-    blocks = re.findall(r"```stet\n(.*?)```", readme, re.S)
-    lines = "".join(b for b in blocks if function in b or "fn observe" in b).splitlines(True)
-    return "".join(sorted(lines, key=lambda line: not line.startswith("import ")))
-
-
 def run_tests(program, tests):
-    package = pathlib.Path.cwd()
-    with tempfile.TemporaryDirectory(prefix="observer-") as name:
-        folder = pathlib.Path(name)
-
-        def run(*command):
-            done = subprocess.run(command, cwd=folder, capture_output=True, text=True)
-            assert done.returncode == 0, f"{command} failed:\n{done.stdout}{done.stderr}"
-
-        run("stet", "new", ".", "tool", "empty")
-        run("stet", "add", package, "elections/ballot")
-        (folder / "src/main.stet").write_text(program)
+    with new_importer(program) as folder:
         (folder / "src/main.tests").write_text(HELPERS + tests)
-        run("stet", "test", "--thorough")
+        run(folder, "stet", "test", "--thorough")
 
 
 def main():
