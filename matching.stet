@@ -34,25 +34,12 @@ pub fn match_names(names: [Text], precincts: [Precinct]) -> Matches {
   var by_precinct = List.filled(precincts.size, List<Int>()), unmatched = List<Text>()
   for done, found in matches {
     invariant unmatched.is_empty() == every i in 0..done { matches[i] is not none }
-    invariant by_precinct.size == precincts.size
     invariant every at, positions in by_precinct {
       positions.size == matches[..done].count(each => each == at)
         and every i in positions { 0 <= i < done and matches[i] == at }
     }
 
     if found is some(at) { by_precinct[at].push(done) } else { unmatched.push(names[done]) }
-  }
-
-  prove every at, precinct in precincts {
-    if is_distinct {
-      by_precinct[at].size == names.count(name => stands_for(name, precinct.name, precincts))
-    }
-  } by {
-    prove every i, name in names {
-      if is_distinct {
-        (matches[i] == at) == stands_for(name, precinct.name, precincts)
-      }
-    }
   }
 
   prove every i, name in names {

@@ -272,7 +272,7 @@ pub proof fn determines_value(a: [u8], b: [u8]) {
   } else {
     // Each list starts with the other.
     starts_with_items_of(ours, theirs)
-    starts_with_items_of(theirs, ours)
+    starts_with_items_of(theirs, ours)  // This is the step above, with the sides swapped.
   }
 
   // Whatever their kind, they have the same items, and those determine the bytes.
