@@ -1,11 +1,23 @@
 # ballot
 
-A Stet package that draws the order of the candidates on a ballot, so that any observer can repeat
-the draw. The office designs its own configuration record. The package encodes it field by field,
-hashes the bytes into a seed, and shuffles the candidates with a published generator. It can also
-rotate that order among precincts, and check a published seed, order and ballots.
+This Stet package draws the order of the candidates on a ballot, so that any observer can repeat the
+draw at home. An election office describes its contest in a record of its own design. The package
+encodes that record field by field, hashes the bytes into a seed, and shuffles the candidates with a
+published generator. It can also rotate the order among precincts, and check what was published.
 
-Add it with `stet add DIR elections/ballot`, where DIR is this folder.
+To get started, read the next section. The last one says
+[what's proved and what's only tested](#whats-proved-and-whats-only-tested).
+
+## Running a draw
+With this package in a folder named ballot, make a program beside it:
+
+```sh
+stet new office tool empty
+cd office
+stet add ../ballot elections/ballot
+```
+
+Put this in src/main.stet. The line for `Configuration` says which list has the candidates.
 
 ```stet
 import elections/ballot { Configuration }
@@ -30,6 +42,30 @@ fn main() {
 }
 ```
 
+Then `stet run` prints the record's values, its seed and the order that was drawn:
+
+```text
+candidates = list of 3
+candidates[0] = "Ada"
+candidates[1] = "Ben"
+candidates[2] = "Cleo"
+district = "Riverside"
+lottery = list of 3
+lottery[0] = 4
+lottery[1] = 17
+lottery[2] = 31
+title = "Mayor"
+499cbd7e4fd037c2ba36f0b7057d4c6a: Ben, Ada, Cleo
+```
+
+The office publishes the encoding, the seed and the order. To see a dispute traced to a mistyped
+name, run `stet run demo/main.stet` in this package's folder.
+
+**Whoever writes the record can try variations until they like the order.** So publish the record
+first, and leave one field, such as `lottery` above, for a public random number that comes later.
+Publish its type and its `candidates` function too, since the bytes don't say which list is drawn.
+
+## The calls
 | Call | What it returns |
 |-|-|
 | `draw(configuration)` | The `encoding`, the `seed` and the `order` |
@@ -40,12 +76,6 @@ fn main() {
 | `seed_of(encoding)` | The 128-bit seed |
 | `describe(encoding)` | A line for each value, such as `candidates[0] = "Ada"` |
 | `differences(ours, theirs)` | The lines on which two encodings disagree |
-
-demo/main.stet has a draw and a dispute. Build it with `stet build demo/main.stet -o tmp/demo`.
-
-**Whoever writes the record can try variations until they like the order.** So publish the record
-first, and leave one field, such as `lottery` above, for a public random number that comes later.
-Publish its type and its `candidates` function too, since the bytes don't say which list is drawn.
 
 **Bytes from a stranger can be made costly to read.** A megabyte can have gigabytes of readable
 lines, or stand for gigabytes of ballots, and deep nesting can make `decode` slow, or panic, for a
