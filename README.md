@@ -268,15 +268,7 @@ but any will do. So if nobody has withdrawn, a mistyped key with `else []` draws
 Write `else panic("…")` there instead.
 
 A record that breaks the second rule still draws if its maps and sets were filled in their encoded
-order. To have `stet prove` and each release refuse it beforehand, put this in your program:
-
-```stet
-pub fn equal_contests_draw_alike(a: Contest, b: Contest) -> Bool {
-  claim result
-
-  a != b or ballot.draw(a) == ballot.draw(b)
-}
-```
+order. [A claim in your program](#proving-the-rules-for-your-own-record) catches that beforehand.
 
 ## Checking a draw without this package
 **The encoding.** A value is one ASCII letter and then a body. A *frame* is a count of bytes, as a
@@ -346,103 +338,96 @@ def ballots(order, rule, precincts):
     return [(name, order[k:] + order[:k]) for (name, _), k in zip(precincts, shifts)]
 ```
 
-## What's proved, and what's tested
-The proofs are about calls that return. That each call ends, and has enough stack, isn't proved.
+## What's proved, and what's only tested
+*Proved* means for any input. The prover works on one type of record at a time, so *proved for
+samples* means for every value of some of the types in laws/samples.stet. The proofs are about calls
+that return. That each call ends, and has enough stack, isn't proved.
 
-**Proved for any bytes:**
-- `describe` never gives two different encodings the same lines.
-- `differences` finds nothing exactly when the two encodings are the same. It lists every path whose
-  lines disagree, with what each side has there, and no others.
-- Both refuse just the bytes that aren't canonical, as reading/outline.stet defines that.
-- When a draw looks for its candidates or its plan in the bytes, it finds them exactly when they're
-  there as one whole value. Part of a list doesn't count, and nor does a text that spells one.
+**The encoding.** The samples hold texts, numbers, dates, collections and variants.
 
-**Proved for any plan and any number of candidates:** each precinct has one shift, and under `fixed`
-it's 0. For any two shifts, `by_precinct` keeps their counts of precincts within one, and
-`by_voters` keeps their counts of voters within the largest precinct's.
+| Rule | How it's known |
+|-|-|
+| Two records of one type have the same bytes if they're equal, and only then. | Proved for samples |
+| Decoding a record's bytes gives that record back. | Proved for samples |
+| Reordering a record's named fields doesn't change its bytes. | Proved for one sample |
+| `decode` refuses any bytes but the canonical ones. | Checked on every call |
+| A record that holds a map or a set can be read back from its bytes. | Checked on every `encode` and draw |
+| A record holds none of the things that stop the build. | Checked in your build |
+| The bytes are the ones that this page describes. | Only tested |
 
-**Proved for any two names:** if they differ only by default ignorable characters, by the kind of a
-space or by how an accent is composed, the finding that a precinct is missing quotes at least one.
-That takes Stet's Unicode tables as given. The other findings and the refusal print a name with the
-same code, which is only tested, and so is just which names are quoted.
+**The draw.** One sample finds its list in a map.
 
-**Proved for samples.** The prover works on one type at a time, so proved.stet has sample records.
-These are proved for every value of six of them, which between them hold texts, numbers, dates,
-collections and variants:
-- Two configurations of one type have the same bytes if they're equal, and only then.
-- Decoding an encoding gives back the configuration.
+| Rule | How it's known |
+|-|-|
+| The order has just what `candidates` returns, with none lost or repeated. | Proved for samples |
+| Equal records get the same seed and the same order. | Proved for samples |
+| The candidates are one whole list in the bytes, and a record with a map or a set lists the same ones once it's decoded. So of two equal records, one may be refused, but they can't draw differently. | Checked on every draw |
+| The search for the candidates or the plan finds them exactly when they're one whole value in the bytes. | Proved |
+| The lists in the bytes are just those in the record. | Only tested |
+| The seed and the generator are the ones on this page, and no place favors a candidate. | Only tested |
 
-These are proved for every value of two samples, one of which finds its list in a map:
-- The order has exactly the candidates that `candidates` returns, with none lost or repeated.
-- Equal configurations get the same seed and the same order.
+**The ballots.** Here and for the check, the sample has a plan and lists its candidates as texts.
 
-This is proved for every value of one sample:
-- A record that has the same fields in another order has the same bytes.
+| Rule | How it's known |
+|-|-|
+| Each precinct has one shift, which is 0 under `fixed`. | Proved |
+| The shifts are even. For any two, `by_precinct` keeps their counts of precincts within one, and `by_voters` keeps their counts of voters within the largest precinct's. | Proved |
+| The same goes for any two candidates in any place, if no name is listed twice. | Proved for one sample |
+| The plan is in the published bytes. Each of its precincts gets one ballot, which is the drawn order with its shift, and the tally counts just those ballots. | Proved for one sample |
+| `draw_ballots` and `check` make `draw`'s checks, and the same ones of the plan. | Checked on every call |
+| Each shift is just the one that its rule gives, ties included. | Only tested |
 
-These are proved for every value of one sample, which has a plan and lists its candidates as texts:
-- `draw_ballots` only uses a plan that's in the published bytes. Each of its precincts gets one
-  ballot, which is the drawn order with that precinct's shift, and so has every candidate once. The
-  tally counts just those ballots.
-- For any place on the ballot and any two candidates, `by_precinct` keeps their counts of precincts
-  within one, and `by_voters` keeps their counts of voters within the largest precinct's. That's
-  proved for lists that have no name twice.
-- For any bytes, `check` finds nothing exactly when it's given the seed, the order and the ballots
-  that `draw_ballots` gives for their record. The ballots can be in any sequence, each under a name
-  that matches its precinct.
-- `check` fails exactly when the bytes don't decode, or `draw_ballots` would refuse their record.
-- The office's own ballots pass the check, even if the plan has names that are alike.
-- To pass, there have to be as many ballots as precincts, and a ballot that has a precinct's exact
-  name has to have that precinct's order.
-- A finding that a precinct is missing, repeated or wrong uses one of the plan's names, spelled as
-  the plan spells it. That it names the right precinct is only tested.
+**The check.**
 
-This is proved for every value of one sample that has no plan:
-- Given the record's bytes, `check` finds nothing exactly when it has `draw`'s seed and order, and
-  no ballots. That it doesn't fail instead is only tested.
+| Rule | How it's known |
+|-|-|
+| For any bytes, `check` finds nothing exactly when it's given the seed, the order and the ballots that `draw_ballots` gives, with the ballots in any sequence and under any names that match. | Proved for one sample |
+| It fails exactly when the bytes don't decode, or `draw_ballots` would refuse their record. | Proved for one sample |
+| The office's own ballots pass, even if the plan has names that are alike. | Proved for one sample |
+| To pass, there are as many ballots as precincts, and one that has a precinct's exact name has that precinct's order. | Proved for one sample |
+| A finding that a precinct is missing, repeated or wrong uses one of the plan's names, as the plan spells it. | Proved for one sample |
+| For the bytes of a record with no plan, it finds nothing exactly when it has `draw`'s seed and order, and no ballots. That it doesn't fail instead is only tested. | Proved for another sample |
+| Each finding is the right one, names the right precinct, comes in its order and prints as shown. | Only tested |
+| Matching overlooks just a name's case and the spaces at its ends. | Only tested |
+| The observer's steps say that all is well only when it is. | Only tested |
 
-To have the laws of the encoding and the draw proved for your own record, claim them of it in your
-program, as above, or as in `claim ballot.decode<Contest>(ballot.encode(contest)) == contest`. The
-prover can't always follow those for a type that contains both itself and a map or a set, or for a
-`where` about a map's or a set's items. That only stops a release whose own claims rely on this
-package's. Any other program can draw, encode and decode such a type. test/release.py releases some
-that do.
+**What's printed.**
 
-**Size is a limit too,** for the claim that decoding gives the record back. These are rough, and a
-release that's near one takes minutes:
+| Rule | How it's known |
+|-|-|
+| `describe` never gives two different encodings the same lines. | Proved |
+| `differences` finds nothing exactly when the encodings are the same. It lists just the paths whose lines disagree, with what each side has there. | Proved |
+| Both refuse just the bytes that aren't canonical, as reading/outline.stet defines that. | Proved |
+| They accept all that `encode` writes, and their lines' order, a refusal's path and a difference's wording are right. | Only tested |
+| If two names differ only by default ignorable characters, the kind of a space or how an accent is composed, the finding that a precinct is missing quotes at least one. | Proved, given Stet's Unicode tables |
+| Every finding and refusal quotes just the names that this page says. | Only tested |
 
-| Type | Has been proved with | Has failed with |
-|-|-|-|
-| A variant | 200 cases | 254 cases |
-| A record | 80 fields | 100 fields |
-| One case of a variant | 8 values | 10 values |
+**Refusals and cost** are only tested. The tests show that a record that keeps the rules is accepted,
+that one that doesn't is given the right reason, and that `draw_ballots` and `check` don't panic.
+The scripts in test/ show that the limits above stop costly bytes, and that 25,000 precincts with
+135 candidates take a few seconds at most. They also run this page's examples and its Python.
 
-**Checked when your program is built:** that the record holds none of the things that stop the
-build. test/refused.sh tries each of them.
+### Proving the rules for your own record
+To have the rules of the encoding and the draw proved for your own record, claim them in your
+program. `stet prove` and each release then refuse a `candidates` that treats equal records
+differently, before any draw:
 
-**Checked on every call:**
-- `decode` encodes what it has read, and refuses bytes that differ.
-- `draw` finds the candidates in the encoding as one whole list, in their listed order.
-- If the record holds a map or a set, `encode` and `draw` read it back from its bytes. `draw` checks
-  that it lists the same candidates. So of two equal records, one may be refused, but they can't
-  draw differently.
-- `draw_ballots` and `check` make `draw`'s checks, and the same ones of the plan.
+```stet
+pub fn equal_contests_draw_alike(a: Contest, b: Contest) -> Bool {
+  claim result
 
-**Only tested:**
-- That the bytes, the seed and the generator are the ones described above. test/observer.py repeats
-  draws from the table and the Python on this page.
-- That each precinct's shift is just the one that its rule gives, ties included. test/observer.py
-  repeats ballots from the Python on this page.
-- That `draw_ballots` and `check` accept a record that keeps the rules, give the right reason for
-  one that doesn't, and don't panic.
-- That Stet's case folding and trimming overlook just what's described above.
-- That the steps for an observer say that all is well only when it is. test/steps.py runs them from
-  this page.
-- Which findings `check` returns when there are some, their order and how they're printed.
-- That 25,000 precincts with 135 candidates take a few seconds at most. test/precincts.stet tries
-  it.
-- That no place favors a candidate.
-- That the limits above stop costly bytes. test/hostile.stet tries them.
-- That the lists in the bytes are just those in the record, wherever they lie.
-- That `encode`'s and `draw`'s checks pass for a record that keeps the rules.
-- That `describe` and `differences` accept all that `encode` writes, the order of their lines, the
-  path in a refusal, and how a difference is printed.
+  a != b or ballot.draw(a) == ballot.draw(b)
+}
+
+pub proof fn contest_reads_back(contest: Contest) {
+  claim ballot.decode<Contest>(ballot.encode(contest)) == contest
+}
+```
+
+The prover can't always follow those for a type that contains both itself and a map or a set, or for
+a `where` about a map's or a set's items. That only stops a release whose own claims rely on this
+package's. Any other program can draw, encode and decode such a type.
+
+**Size is a limit too,** for the second claim. It has been proved for a variant of 200 cases, a
+record of 80 fields and a case of 8 values, and has failed for 254 cases, 100 fields and 10 values.
+These are rough, and a release that's near one takes minutes.
