@@ -244,12 +244,22 @@ type's own code still can, as with `else panic("…")` in `candidates`, and `tas
 that too.
 
 ## What a record can hold
-Text, Char, Bool, integers of up to 64 bits, Decimals, Moments, Durations, lists, sets, maps,
-optionals, tuples, variants, refined and distinct types, and other records, such as `time.Date`.
-A record with private fields needs the line `Contest is ballot.Canonical { may read, build }`.
+A record can hold Text, Char, Bool, integers of up to 64 bits, Decimals, Moments, Durations, lists,
+sets, maps, optionals, tuples, variants, refined and distinct types, and other records, such as
+`time.Date`. If it has private fields, it needs the line
+`Contest is ballot.Canonical { may read, build }`.
+
 A float, an i128, an array, a borrow or a skipped field stops the build. So does a record that has
 its own `equals`, such as a title that ignores case: store one spelling of it instead.
 No type can choose its own bytes, so a line for `Canonical` that has functions stops the build too.
+
+Renaming a field or a case changes the draw, and so does putting a list in another order. A type's
+name isn't in the bytes, and nor is an integer's width, a Decimal's number of places or a time's
+unit.
+
+**A table's columns aren't in the bytes,** only its cases' names. So if the candidates are a table's
+cases, the names that a column prints can be traded after the draw without changing the seed. Keep
+those names in the record itself.
 
 A map or a set is decoded in its encoded order, so a `where` can't ask for another, as
 `where wards.keys().is_sorted()` does. `encode` and `draw` panic if the bytes wouldn't decode. Use a
@@ -258,7 +268,8 @@ list where the order matters.
 `candidates` has two rules, and `draw` panics if it finds one broken:
 - It returns, item for item, one whole list that the record holds. That list can have any name and
   lie at any depth, in a map or a case too. Part of a list doesn't count, and nor does a set or a
-  single field. So keep those who withdrew in a list of their own.
+  single field. So keep those who withdrew in a list of their own. A name that's listed twice is
+  drawn twice.
 - It gives equal records equal lists. So it may look a list up in a map by its key, but can't take a
   map's first.
 
@@ -287,10 +298,10 @@ bytes, before they're framed.
 | Entry | `e` | A frame for the field's name or the encoded key, and a frame for the value |
 | Case, optional | `c` | A frame for the case's name, and a frame for a record of its values |
 
-A name is plain UTF-8, with no letter before it. A value that has no name goes by its position: `0`,
-`1` and so on. An optional's cases are `none` and `some`. A refined or distinct type, a Box or a
-Frozen is the value in it. A Decimal is the integer that counts its last place, a Duration its
-microseconds, and a Moment the microseconds since 1970 in UTC.
+A name is plain UTF-8, with no letter before it. A value that has no name goes by its position
+among all the values, named or not: `0`, `1` and so on. An optional's cases are `none` and `some`. A
+refined or distinct type, a Box or a Frozen is the value in it. A Decimal is the integer that counts
+its last place, a Duration its microseconds, and a Moment the microseconds since 1970 in UTC.
 
 **The seed and the order.** The seed is the first 16 bytes of the encoding's SHA-256 digest. It's
 the starting state of PCG-DXSM, the generator that Go's `math/rand/v2` calls `NewPCG`, which drives

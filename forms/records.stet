@@ -170,7 +170,7 @@ proof fn has_fields_in_own_form<R: record of Canonical>(record: R) {
 
   claim if bytes.size < 1 << 64 { has_fields_in(record, bytes) }
 
-  // The samples in proved.stet can do without this step, but a record of 40 fields can't.
+  // Our samples can do without this step, but a record of 40 fields can't.
   has_distinct_names(record)
   fields.finds_each(fields_of(record))
 

@@ -105,6 +105,21 @@ test "cases and their named values go by name" {
     == encode(ReorderedRotation.by_batch(step: 2, size: 50))
 }
 
+table Runner | label: Str {
+  a          | "Ada"
+  b          | "Ben"
+}
+
+table TradedRunner | label: Str {
+  a                | "Ben"
+  b                | "Ada"
+}
+
+test "a table's columns aren't in the bytes" {
+  expect Runner.a.label != TradedRunner.a.label
+  expect encode(Runner.a) == encode(TradedRunner.a)
+}
+
 test "values that have no names go by position" {
   expect encode(Rotation.swap(1, 2)) != encode(Rotation.swap(2, 1))
 }
