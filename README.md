@@ -5,8 +5,7 @@ draw at home. An election office describes its contest in a record of its own de
 encodes that record field by field, hashes the bytes into a seed, and shuffles the candidates with a
 published generator. It can also rotate the order among precincts, and check what was published.
 
-To get started, read the next section. The last one says
-[what's proved and what's only tested](#whats-proved-and-whats-only-tested).
+The last section says [what's proved and what's only tested](#whats-proved-and-whats-only-tested).
 
 ## Running a draw
 With this package in a folder named ballot, make a program beside it:
@@ -17,7 +16,8 @@ cd office
 stet add ../ballot elections/ballot
 ```
 
-Put this in src/main.stet. The line for `Configuration` says which list has the candidates.
+Put this in src/main.stet. The line for `Configuration` says which list has the candidates. A name
+that's listed twice counts as two candidates.
 
 ```stet
 import elections/ballot { Configuration }
@@ -125,7 +125,7 @@ fn publish() -> ballot.RotatedDraw<Text> {
 
 A precinct has from 0 to 1,000,000,000 voters, and `ballot.Voters.of(n)` tests a number that you've
 read. A ballot with *shift* k is the drawn order with its first k names moved to the end. With n
-candidates, shifts run from 0 to n − 1, and a name that's listed twice counts as two candidates.
+candidates, shifts run from 0 to n − 1.
 
 | Rule | Shifts |
 |-|-|
@@ -268,8 +268,7 @@ list where the order matters.
 `candidates` has two rules, and `draw` panics if it finds one broken:
 - It returns, item for item, one whole list that the record holds. That list can have any name and
   lie at any depth, in a map or a case too. Part of a list doesn't count, and nor does a set or a
-  single field. So keep those who withdrew in a list of their own. A name that's listed twice is
-  drawn twice.
+  single field. So keep those who withdrew in a list of their own.
 - It gives equal records equal lists. So it may look a list up in a map by its key, but can't take a
   map's first.
 
@@ -354,69 +353,51 @@ def ballots(order, rule, precincts):
 samples* means for every value of some of the types in laws/samples.stet. The proofs are about calls
 that return. That each call ends, and has enough stack, isn't proved.
 
-**The encoding.** The samples hold texts, numbers, dates, collections and variants.
-
-| Rule | How it's known |
+| The encoding | How it's known |
 |-|-|
-| Two records of one type have the same bytes if they're equal, and only then. | Proved for samples |
-| Decoding a record's bytes gives that record back. | Proved for samples |
-| Reordering a record's named fields doesn't change its bytes. | Proved for one sample |
-| `decode` refuses any bytes but the canonical ones. | Checked on every call |
-| A record that holds a map or a set can be read back from its bytes. | Checked on every `encode` and draw |
-| A record holds none of the things that stop the build. | Checked in your build |
-| The bytes are the ones that this page describes. | Only tested |
+| Two records of one type have the same bytes exactly when they're equal, and decoding gives the record back. | Proved for samples |
+| Reordering named fields doesn't change the bytes. | Proved for one sample |
+| Only canonical bytes decode, and a record with a map or a set can be read back. | Checked on every call |
+| A record holds only the kinds of value that are allowed above. | Checked in your build |
+| The bytes are the ones on this page. | Only tested |
 
-**The draw.** One sample finds its list in a map.
-
-| Rule | How it's known |
+| The draw | How it's known |
 |-|-|
-| The order has just what `candidates` returns, with none lost or repeated. | Proved for samples |
-| Equal records get the same seed and the same order. | Proved for samples |
-| The candidates are one whole list in the bytes, and a record with a map or a set lists the same ones once it's decoded. So of two equal records, one may be refused, but they can't draw differently. | Checked on every draw |
-| The search for the candidates or the plan finds them exactly when they're one whole value in the bytes. | Proved |
+| No candidate is lost or repeated, and equal records get the same seed and order. | Proved for samples |
+| The candidates and the plan are whole in the bytes, and an observer would get the same ones. So of two equal records, one may be refused, but they can't draw differently. | Checked on every call that uses them |
+| The search for a list or a plan finds it exactly when it's one whole value in the bytes. | Proved |
 | The lists in the bytes are just those in the record. | Only tested |
 | The seed and the generator are the ones on this page, and no place favors a candidate. | Only tested |
 
-**The ballots.** Here and for the check, the sample has a plan and lists its candidates as texts.
-
-| Rule | How it's known |
+| The ballots | How it's known |
 |-|-|
-| Each precinct has one shift, which is 0 under `fixed`. | Proved |
-| The shifts are even. For any two, `by_precinct` keeps their counts of precincts within one, and `by_voters` keeps their counts of voters within the largest precinct's. | Proved |
-| The same goes for any two candidates in any place, if no name is listed twice. | Proved for one sample |
-| The plan is in the published bytes. Each of its precincts gets one ballot, which is the drawn order with its shift, and the tally counts just those ballots. | Proved for one sample |
-| `draw_ballots` and `check` make `draw`'s checks, and the same ones of the plan. | Checked on every call |
-| Each shift is just the one that its rule gives, ties included. | Only tested |
+| Each precinct has one shift, which is 0 under `fixed`. For any two shifts, `by_precinct` keeps their counts of precincts within one, and `by_voters` keeps their counts of voters within the largest precinct's. | Proved |
+| Those two bounds also hold for any two candidates in any place, if no name is listed twice. | Proved for one sample |
+| Each precinct in the published plan gets one ballot, which is the drawn order with its shift. The tally counts just those. | Proved for one sample |
+| Each shift is the one that its rule gives, ties included. | Only tested |
 
-**The check.**
-
-| Rule | How it's known |
+| The check | How it's known |
 |-|-|
-| For any bytes, `check` finds nothing exactly when it's given the seed, the order and the ballots that `draw_ballots` gives, with the ballots in any sequence and under any names that match. | Proved for one sample |
-| It fails exactly when the bytes don't decode, or `draw_ballots` would refuse their record. | Proved for one sample |
-| The office's own ballots pass, even if the plan has names that are alike. | Proved for one sample |
-| To pass, there are as many ballots as precincts, and one that has a precinct's exact name has that precinct's order. | Proved for one sample |
-| A finding that a precinct is missing, repeated or wrong uses one of the plan's names, as the plan spells it. | Proved for one sample |
-| For the bytes of a record with no plan, it finds nothing exactly when it has `draw`'s seed and order, and no ballots. That it doesn't fail instead is only tested. | Proved for another sample |
-| Each finding is the right one, names the right precinct, comes in its order and prints as shown. | Only tested |
-| Matching overlooks just a name's case and the spaces at its ends. | Only tested |
+| For any bytes, `check` finds nothing exactly when it's given the seed, the order and the ballots that `draw_ballots` gives, with the ballots in any sequence and under any names that match. It fails exactly when the bytes don't decode, or their record would be refused. | Proved for one sample |
+| The office's own ballots pass, even if the plan has names that are alike. To pass, there have to be as many ballots as precincts, and one that has a precinct's exact name needs that precinct's order. | Proved for one sample |
+| A finding that a precinct is missing, repeated or wrong uses one of the plan's own spellings. | Proved for one sample |
+| For a record with no plan, `check` finds nothing exactly when it has `draw`'s seed and order, and no ballots. That it doesn't fail instead is only tested. | Proved for one sample |
+| The findings are the right ones, about the right precincts, in the order and the words above. | Only tested |
+| Matching overlooks just case and the spaces at the ends. | Only tested |
 | The observer's steps say that all is well only when it is. | Only tested |
 
-**What's printed.**
-
-| Rule | How it's known |
+| What's printed | How it's known |
 |-|-|
-| `describe` never gives two different encodings the same lines. | Proved |
-| `differences` finds nothing exactly when the encodings are the same. It lists just the paths whose lines disagree, with what each side has there. | Proved |
+| `describe` never gives two encodings the same lines. `differences` lists just the paths that disagree, with what each side has, and finds none exactly when the bytes are the same. | Proved |
 | Both refuse just the bytes that aren't canonical, as reading/outline.stet defines that. | Proved |
-| They accept all that `encode` writes, and their lines' order, a refusal's path and a difference's wording are right. | Only tested |
-| If two names differ only by default ignorable characters, the kind of a space or how an accent is composed, the finding that a precinct is missing quotes at least one. | Proved, given Stet's Unicode tables |
-| Every finding and refusal quotes just the names that this page says. | Only tested |
+| They accept all that `encode` writes, and their order, their wording and a refusal's path are right. | Only tested |
+| Of two names that differ only by default ignorable characters, the kind of a space or how an accent is composed, the "is missing" finding quotes at least one. | Proved, given Stet's Unicode tables |
+| Every finding and refusal quotes just the names described above. | Only tested |
 
-**Refusals and cost** are only tested. The tests show that a record that keeps the rules is accepted,
-that one that doesn't is given the right reason, and that `draw_ballots` and `check` don't panic.
-The scripts in test/ show that the limits above stop costly bytes, and that 25,000 precincts with
-135 candidates take a few seconds at most. They also run this page's examples and its Python.
+| Refusals and cost | How it's known |
+|-|-|
+| A record that keeps the rules is accepted, and any other gets the right reason, with no panic from `draw_ballots` or `check`. | Only tested |
+| The limits above stop costly bytes, and 25,000 precincts with 135 candidates take a few seconds at most. | Only tested |
 
 ### Proving the rules for your own record
 To have the rules of the encoding and the draw proved for your own record, claim them in your
