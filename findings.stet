@@ -136,7 +136,7 @@ fn check_ballots<C: Owned + Equal + Copy>(
 }
 
 // Returns the findings for names that have no precinct. Names that are alike share one.
-fn not_in_plan<C: Owned>(names: [Text]) -> List<Finding<C>> {
+fn not_in_plan<C: Owned>(take names: List<Text>) -> List<Finding<C>> {
   claim result.is_empty() == names.is_empty()
   claim every finding in result { finding is :not_in_plan(_) }
 

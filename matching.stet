@@ -50,11 +50,11 @@ pub fn match_names(names: [Text], precincts: [Precinct]) -> Matches {
 }
 
 // Returns the names, keeping just the first of any that are alike.
-pub fn without_repeats(names: [Text]) -> List<Text> {
+pub fn without_repeats(take names: List<Text>) -> List<Text> {
   claim result.is_empty() == names.is_empty()
 
   var firsts = Map<Text, Text>()
-  for done, name in names {
+  for done, name in take names {
     invariant firsts.is_empty() == (done == 0)
 
     _ = firsts.get_or_insert(fold_name(name), name)
