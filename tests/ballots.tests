@@ -91,7 +91,7 @@ WithOtherRule is Rotated {
   fn plan(self) -> RotationPlan? { RotationPlan { ..@value.rotation, rule: :fixed } }
 }
 
-test "a record that can't have ballots is refused with a why_plan_is_refused, and can still be drawn" {
+test "a record that can't have ballots is refused with a reason, and can still be drawn" {
   rule = each(RotationRule.all)
   north_twice = mayor_in(rule, [("East", 1), ("North", 2), ("North", 3), ("East", 4)])
   expect why_plan_is_refused(mayor_in(rule, [])) == "the plan has no precincts"
